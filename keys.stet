@@ -1,0 +1,17 @@
+// Keys and their events, on both the real keyboard and the virtual one.
+
+// A Linux key code, such as KEY_A in <linux/input-event-codes.h>.
+pub type KeyCode = u16
+
+pub type Motion = press | release
+pub data KeyEvent { key: KeyCode, motion: Motion }
+
+// Whether a key changes the meaning of those that are pressed while it's down.
+pub table is_modifier(key: KeyCode) -> Bool {
+  29 or 97   => true  // Control
+  42 or 54   => true  // Shift
+  56 or 100  => true  // Alt
+  125 or 126 => true  // Meta
+  58         => true  // Caps Lock, which desktops often turn into Control
+  else       => false
+}
