@@ -3,6 +3,7 @@
 
 pub module
 
+import ./gesture { Stamp, Stroke }
 import ./keymap { Keymap }
 import ./keys
 import ./virtual_keyboard { VirtualKeyboard }
@@ -12,54 +13,115 @@ pub type Motion = keys.Motion
 pub type KeyEvent = keys.KeyEvent
 pub type Layer = keymap.Layer
 pub type Effect = keymap.Effect
+pub type Trigger = keymap.Trigger
 pub type Binding = keymap.Binding
+pub type Timing = keymap.Timing
 pub type BadKeymap = keymap.BadKeymap
 
 pub data Output {
   // Send these to the virtual keyboard, in order.
   events: List<KeyEvent>,
+
+  // Call `advance` at this time, unless a key event comes first. It replaces any earlier deadline,
+  // and is none if nothing is being held back.
+  deadline: Moment?,
 }
 
 // A press whose meaning has been decided. It remembers that meaning, so that its release undoes the
 // same thing whatever the layout is by then.
-type Active { key: KeyCode, effect: Effect }
+type Active { key: KeyCode, effect: Effect, release: Stamp? }
 
 // The state of one typist's keyboard.
 pub type Resolver {
   keymap: Keymap,
   real_down: Set<KeyCode> = Set(),
+  event_count: Size = 0,
+
+  // The strokes that are held back, in the order they were pressed. The first is ambiguous.
+  waiting: List<Stroke> = [],
   active: List<Active> = [],
   keyboard: VirtualKeyboard = VirtualKeyboard.new(),
 }
 
 // Starts with every key up. A key that no binding matches stands for itself.
-export fn Resolver.new(bindings: [Binding]) -> Resolver fails BadKeymap {
-  Resolver { keymap: Keymap.new(bindings) }
+export fn Resolver.new(bindings: [Binding], timing: Timing) -> Resolver fails BadKeymap {
+  Resolver { keymap: Keymap.new(bindings, timing) }
 }
 
-// Takes the real keyboard's next event. A press of a key that's already down is ignored, and so is
-// a release of one that's up.
-export fn Resolver.push(edit self, key: KeyCode, motion: Motion) -> Output {
+// Takes the real keyboard's next event, and the time when it happened. Times are in microseconds
+// on any one clock. A press of a key that's already down is ignored, and so is a release of one
+// that's up.
+export fn Resolver.push(edit self, key: KeyCode, motion: Motion, time: Moment) -> Output {
+  _ = @settle(time)  // The caller may have missed a deadline.
+
+  stamp = Stamp { order: @event_count, time }
+  @event_count += 1
   match motion {
-    :press => if @real_down.add(key) { @start(key) }
-    :release => if @real_down.swap_remove(key) { @end(key) }
+    :press => @record_press(key, stamp)
+    :release => @record_release(key, stamp)
   }
 
-  Output { events: @keyboard.take_events() }
+  @advance(time)
 }
 
-fn Resolver.start(edit self, key: KeyCode) {
-  found = @keymap.bindings.first_where(binding => binding.key == key and @is_on(binding.layer))
-  effect = found?.effect else Effect.key(key)
-  if effect is :key(sent) { @keyboard.press(sent) }
-  @active.push(Active { key, effect })
+// Makes the decisions that are due by `now`. Push every earlier event first. It's safe to call this
+// early, late or often.
+export fn Resolver.advance(edit self, now: Moment) -> Output {
+  deadline = @settle(now)
+  Output { events: @keyboard.take_events(), deadline }
 }
 
-fn Resolver.end(edit self, key: KeyCode) {
-  at = @active.find_where(active => active.key == key) else panic("a key that's down is active")
-  if @active.remove(at).effect is :key(sent) { @keyboard.release(sent) }
+fn Resolver.record_press(edit self, key: KeyCode, stamp: Stamp) {
+  if @real_down.add(key) { @waiting.push(Stroke { key, press: stamp }) }
 }
 
-fn Resolver.is_on(self, layer: Layer) -> Bool {
-  layer == 0 or @active.any(active => active.effect == :layer(layer))
+fn Resolver.record_release(edit self, key: KeyCode, stamp: Stamp) {
+  for edit stroke in @waiting {
+    if stroke.key == key and stroke.release is none { stroke.release = stamp }
+  }
+
+  for edit active in @active {
+    if active.key == key and active.release is none { active.release = stamp }
+  }
+
+  @real_down.swap_remove(key)
+}
+
+// Acts on the waiting strokes until one is ambiguous, and returns when to look at that one again.
+fn Resolver.settle(edit self, now: Moment) -> Moment? {
+  loop {
+    @end_finished()
+    if @waiting.is_empty() { return none }
+
+    match gesture.decide(@keymap, @held_layers(), @waiting, now) {
+      :bound(index) => @start(@keymap.bindings[index].effect)
+      :unbound => @start(:key(@waiting[0].key))
+      :wait_until(deadline) => return deadline
+    }
+  }
+}
+
+fn Resolver.held_layers(self) -> List<Layer> {
+  @active.filter_map(active => if active.effect is :layer(layer) { some(layer) } else { none })
+}
+
+fn Resolver.start(edit self, effect: Effect) {
+  stroke = @waiting.remove(0)
+  @active.push(Active { key: stroke.key, effect, release: stroke.release })
+  if effect is :key(key) { @keyboard.press(key) }
+}
+
+// The newest ends first, so that a letter comes up before its modifier.
+fn Resolver.end_finished(edit self) {
+  while @active.find_last_where(active => active.is_finished(@waiting)) is some(at) {
+    if @active.remove(at).effect is :key(key) { @keyboard.release(key) }
+  }
+}
+
+// A modifier or a layer has to last for the waiting strokes that were pressed under it. Any other
+// key comes up at once, or it might auto-repeat while they wait.
+fn Active.is_finished(self, waiting: [Stroke]) -> Bool {
+  release = @release else return false
+  if @effect is :key(key) and not keys.is_modifier(key) { return true }
+  waiting.is_empty() or release.order < waiting[0].press.order
 }

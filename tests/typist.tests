@@ -1,6 +1,9 @@
-// Plays the daemon's part. In a script, "+a" presses A and "-a" releases it.
+// Plays the daemon's part. In a script, "+a" presses A, "-a" releases it, and "@50" says that what
+// follows happens 50 ms after the start.
 
-import taphold { Binding, KeyCode, KeyEvent, Motion, Resolver }
+import taphold { Binding, KeyCode, KeyEvent, Output, Resolver, Timing }
+
+pub const timing = Timing { tap_time: 200ms }
 
 const codes: Map<Text, KeyCode> = Map.of_pairs([
   ("esc", 1),
@@ -42,13 +45,44 @@ fn show_event(event: KeyEvent) -> Text {
   "{sign}{name_of(event.key)}"
 }
 
-// Returns what the virtual keyboard gets, as a script.
-pub fn play(bindings: [Binding], script: Str) -> Text {
-  var resolver = Resolver.new(bindings), words = List<Text>()
-  for word in script.words() {
-    event = parse_event(word)
-    words += resolver.push(event.key, event.motion).events.map(show_event)
+type Daemon {
+  resolver: Resolver,
+  now: Moment = Moment.epoch(),
+  deadline: Moment? = none,
+  last_sent: Moment = Moment.epoch(),
+  words: List<Text> = [],
+}
+
+fn Daemon.send(edit self, output: Output) {
+  @deadline = output.deadline
+  for event in output.events {
+    if replace(edit @last_sent, @now) != @now { @words.push("@{@now.ms()}") }
+    @words.push(show_event(event))
+  }
+}
+
+fn Daemon.sleep_until(edit self, time: Moment) {
+  while @deadline is some(deadline) and deadline <= time {
+    @now = deadline
+    output = @resolver.advance(deadline)
+    @send(output)
   }
 
-  words.join(" ")
+  @now = time
+}
+
+// Returns what the virtual keyboard gets and when, as a script.
+pub fn play(bindings: [Binding], script: Str) -> Text {
+  var daemon = Daemon { resolver: Resolver.new(bindings, timing) }
+  for word in script.words() {
+    if word.strip_prefix("@") is some(ms) {
+      daemon.sleep_until(Moment.from_ms(ms.to_int() else panic("a time is a number")))
+    } else {
+      event = parse_event(word)
+      output = daemon.resolver.push(event.key, event.motion, daemon.now)
+      daemon.send(output)
+    }
+  }
+
+  daemon.words.join(" ")
 }
