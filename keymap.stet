@@ -1,6 +1,6 @@
 // What the user has asked each key to mean.
 
-import ./keys { KeyCode }
+import ./keys { KeyCode, is_modifier }
 
 // A layout. Layer 0 is always on, and any other is on while a key holds it.
 pub type Layer = u8
@@ -9,25 +9,42 @@ pub type Layer = u8
 pub type Effect = key(KeyCode) | layer(Layer)
 
 // `pressed` is how an ordinary key acts. `held` needs a deliberate hold: the key stays down for the
-// tap time, or other keys go down and all come up again while it's down.
+// tap time, or other keys go down and all come up again while it's down. A chord is only held if
+// its keys all stay down for the tap time.
 pub type Trigger = pressed | held
 
-// Gives a key a meaning while `layer` is on.
-pub data Binding { layer: Layer = 0, key: KeyCode, trigger: Trigger = :pressed, effect: Effect }
+// Gives a meaning to one key, or to a chord of several, while `layer` is on.
+pub data Binding {
+  layer: Layer = 0,
+  keys: List<KeyCode>,
+  trigger: Trigger = :pressed,
+  effect: Effect,
+}
 
 pub data Timing {
   // A key that's down for this long is held. 200 ms suits most people.
   tap_time: Duration,
+
+  // A chord's keys go down within this time, and then stay down together for as long. Try 40 ms.
+  chord_time: Duration,
 }
 
 // Each number is the index of the binding that's at fault.
-pub type BadKeymap = bad_timing | duplicate(Size)
+pub type BadKeymap =
+  | bad_timing
+  | no_keys(Size)
+  | repeated_key(Size)
+  | duplicate(Size)
+  | chord_needs_hold(Size)
 
 BadKeymap is Shown {
   fn text(self) -> Text {
     match self {
       :bad_timing => "a time in the timing isn't positive"
-      :duplicate(index) => "binding {index} has the same layer, key and trigger as an earlier one"
+      :no_keys(index) => "binding {index} has no keys"
+      :repeated_key(index) => "binding {index} has a key twice"
+      :duplicate(index) => "binding {index} has the same layer, keys and trigger as an earlier one"
+      :chord_needs_hold(index) => "binding {index} makes a chord a modifier, so it has to be held"
     }
   }
 }
@@ -39,17 +56,31 @@ pub type Keymap {
 }
 
 pub fn Keymap.new(bindings: [Binding], timing: Timing) -> Keymap fails BadKeymap {
-  if timing.tap_time <= 0s { fail :bad_timing }
+  if timing.tap_time <= 0s or timing.chord_time <= 0s { fail :bad_timing }
 
-  var seen = Set<(Layer, KeyCode, Trigger)>()
+  var seen = Set<(Layer, List<KeyCode>, Trigger)>()
   for index, binding in bindings {
-    if not seen.add((binding.layer, binding.key, binding.trigger)) { fail :duplicate(index) }
+    if binding.keys.is_empty() { fail :no_keys(index) }
+    if Set.of(binding.keys).size < binding.keys.size { fail :repeated_key(index) }
+    if turns_roll_into_modifier(binding) { fail :chord_needs_hold(index) }
+    if not seen.add((binding.layer, binding.keys.sorted(), binding.trigger)) {
+      fail :duplicate(index)
+    }
   }
 
   Keymap { bindings: bindings.sorted_by(precedence), timing }
 }
 
-// The highest layer comes first. Within a layer, a hold has to be ruled out before a press counts.
-fn precedence(binding: Binding) -> (Int, Bool) {
-  (-Int(binding.layer), binding.trigger == :pressed)
+// A fast enough roll looks just like a chord that's pressed, so only a held one may be a modifier.
+fn turns_roll_into_modifier(binding: Binding) -> Bool {
+  binding.keys.size > 1
+    and binding.trigger == :pressed
+    and binding.effect is :key(key)
+    and is_modifier(key)
+}
+
+// The longest chord comes first, and then the highest layer. Within a layer, a hold has to be ruled
+// out before a press counts.
+fn precedence(binding: Binding) -> (Int, Int, Bool) {
+  (-binding.keys.size, -Int(binding.layer), binding.trigger == :pressed)
 }

@@ -27,9 +27,9 @@ pub data Output {
   deadline: Moment?,
 }
 
-// A press whose meaning has been decided. It remembers that meaning, so that its release undoes the
-// same thing whatever the layout is by then.
-type Active { key: KeyCode, effect: Effect, release: Stamp? }
+// A key or a chord whose meaning has been decided. It remembers that meaning, so that its release
+// undoes the same thing whatever the layout is by then. A chord ends when any of its keys comes up.
+type Active { keys: List<KeyCode>, effect: Effect, release: Stamp? }
 
 // The state of one typist's keyboard.
 pub type Resolver {
@@ -81,7 +81,7 @@ fn Resolver.record_release(edit self, key: KeyCode, stamp: Stamp) {
   }
 
   for edit active in @active {
-    if active.key == key and active.release is none { active.release = stamp }
+    if active.keys.has(key) and active.release is none { active.release = stamp }
   }
 
   @real_down.swap_remove(key)
@@ -94,8 +94,8 @@ fn Resolver.settle(edit self, now: Moment) -> Moment? {
     if @waiting.is_empty() { return none }
 
     match gesture.decide(@keymap, @held_layers(), @waiting, now) {
-      :bound(index) => @start(@keymap.bindings[index].effect)
-      :unbound => @start(:key(@waiting[0].key))
+      :bound(index) => @start(@keymap.bindings[index].keys.size, @keymap.bindings[index].effect)
+      :unbound => @start(1, :key(@waiting[0].key))
       :wait_until(deadline) => return deadline
     }
   }
@@ -105,9 +105,12 @@ fn Resolver.held_layers(self) -> List<Layer> {
   @active.filter_map(active => if active.effect is :layer(layer) { some(layer) } else { none })
 }
 
-fn Resolver.start(edit self, effect: Effect) {
-  stroke = @waiting.remove(0)
-  @active.push(Active { key: stroke.key, effect, release: stroke.release })
+// Gives the first `count` waiting strokes their meaning.
+fn Resolver.start(edit self, count: Size, effect: Effect) {
+  strokes = @waiting[..count]
+  release = strokes.filter_map(stroke => stroke.release).min_by(stamp => stamp.order)
+  @active.push(Active { keys: strokes.map(stroke => stroke.key), effect, release })
+  @waiting.remove_range(0, count)
   if effect is :key(key) { @keyboard.press(key) }
 }
 

@@ -2,13 +2,13 @@ import taphold { Binding, Output, Resolver }
 import ./typist { code, play, timing }
 
 const keymap: List<Binding> = [
-  Binding { key: code("f"), trigger: :held, effect: :key(code("ctrl")) },
-  Binding { key: code("j"), trigger: :held, effect: :key(code("ctrl")) },
-  Binding { key: code("d"), trigger: :held, effect: :key(code("shift")) },
-  Binding { key: code("caps"), effect: :key(code("esc")) },
-  Binding { key: code("caps"), trigger: :held, effect: :key(code("alt")) },
-  Binding { key: code("space"), trigger: :held, effect: :layer(1) },
-  Binding { layer: 1, key: code("j"), effect: :key(code("down")) },
+  Binding { keys: [code("f")], trigger: :held, effect: :key(code("ctrl")) },
+  Binding { keys: [code("j")], trigger: :held, effect: :key(code("ctrl")) },
+  Binding { keys: [code("d")], trigger: :held, effect: :key(code("shift")) },
+  Binding { keys: [code("caps")], effect: :key(code("esc")) },
+  Binding { keys: [code("caps")], trigger: :held, effect: :key(code("alt")) },
+  Binding { keys: [code("space")], trigger: :held, effect: :layer(1) },
+  Binding { layer: 1, keys: [code("j")], effect: :key(code("down")) },
 ]
 
 test "a tap is a letter, sent as soon as the key comes up" {

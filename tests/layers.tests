@@ -2,12 +2,12 @@ import taphold { Binding }
 import ./typist { code, play }
 
 const keymap: List<Binding> = [
-  Binding { key: code("caps"), effect: :layer(1) },
-  Binding { key: code("alt"), effect: :layer(2) },
-  Binding { key: code("esc"), effect: :layer(1) },
-  Binding { key: code("s"), effect: :key(code("a")) },
-  Binding { layer: 1, key: code("h"), effect: :key(code("left")) },
-  Binding { layer: 2, key: code("h"), effect: :key(code("home")) },
+  Binding { keys: [code("caps")], effect: :layer(1) },
+  Binding { keys: [code("alt")], effect: :layer(2) },
+  Binding { keys: [code("esc")], effect: :layer(1) },
+  Binding { keys: [code("s")], effect: :key(code("a")) },
+  Binding { layer: 1, keys: [code("h")], effect: :key(code("left")) },
+  Binding { layer: 2, keys: [code("h")], effect: :key(code("home")) },
 ]
 
 test "keys with no binding pass straight through" {

@@ -3,7 +3,7 @@
 
 import taphold { Binding, KeyCode, KeyEvent, Output, Resolver, Timing }
 
-pub const timing = Timing { tap_time: 200ms }
+pub const timing = Timing { tap_time: 200ms, chord_time: 40ms }
 
 const codes: Map<Text, KeyCode> = Map.of_pairs([
   ("esc", 1),
