@@ -54,8 +54,7 @@ export fn Resolver.new(bindings: [Binding], timing: Timing) -> Resolver fails Ba
 export fn Resolver.push(edit self, key: KeyCode, motion: Motion, time: Moment) -> Output {
   _ = @settle(time)  // The caller may have missed a deadline.
 
-  stamp = Stamp { order: @event_count, time }
-  @event_count += 1
+  stamp = @next_stamp(time)
   match motion {
     :press => @record_press(key, stamp)
     :release => @record_release(key, stamp)
@@ -69,6 +68,22 @@ export fn Resolver.push(edit self, key: KeyCode, motion: Motion, time: Moment) -
 export fn Resolver.advance(edit self, now: Moment) -> Output {
   deadline = @settle(now)
   Output { events: @keyboard.take_events(), deadline }
+}
+
+// Lets go of every real key at once. Call this before you exit, and when a keyboard is unplugged
+// or has dropped events. The resolver can still be used afterward.
+export fn Resolver.release_all(edit self, now: Moment) -> Output {
+  _ = @settle(now)
+
+  // The releases share a stamp, so no key seems to be held around another that was still down.
+  stamp = @next_stamp(now)
+  for key in @real_down.keys() { @record_release(key, stamp) }
+  @advance(now)
+}
+
+fn Resolver.next_stamp(edit self, time: Moment) -> Stamp {
+  @event_count += 1
+  Stamp { order: @event_count, time }
 }
 
 fn Resolver.record_press(edit self, key: KeyCode, stamp: Stamp) {

@@ -77,3 +77,12 @@ test "the deadline is the end of the tap time, until the key is decided" {
   expect resolver.advance(Moment.from_ms(1200) - 1us) == waiting
   expect resolver.advance(Moment.from_ms(1200)).deadline is none
 }
+
+test "unplugging releases every key and layer" {
+  expect play(keymap, "+f +space @300 +j @400 unplug @500 -f +j -j")
+    == "@200 +ctrl @300 +down @400 -down -ctrl @500 +j -j"
+}
+
+test "unplugging types what was waiting, and doesn't make a shortcut of it" {
+  expect play(keymap, "+a +f +c -a @50 unplug @999") == "+a -a @50 +f -f +c -c"
+}

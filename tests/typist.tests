@@ -1,5 +1,5 @@
 // Plays the daemon's part. In a script, "+a" presses A, "-a" releases it, and "@50" says that what
-// follows happens 50 ms after the start.
+// follows happens 50 ms after the start. "unplug" releases every key.
 
 import taphold { Binding, KeyCode, KeyEvent, Output, Resolver, Timing }
 
@@ -77,6 +77,9 @@ pub fn play(bindings: [Binding], script: Str) -> Text {
   for word in script.words() {
     if word.strip_prefix("@") is some(ms) {
       daemon.sleep_until(Moment.from_ms(ms.to_int() else panic("a time is a number")))
+    } else if word == "unplug" {
+      output = daemon.resolver.release_all(daemon.now)
+      daemon.send(output)
     } else {
       event = parse_event(word)
       output = daemon.resolver.push(event.key, event.motion, daemon.now)
