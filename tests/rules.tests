@@ -1,0 +1,88 @@
+// Tries each rule in NOTES.md on whole sessions, looking only at what goes in and what comes out.
+
+import random
+import taphold { KeyCode, KeyEvent }
+import ./sessions {
+  Input, any_effects, gaps, letters, modifiers, pick, random_keymap, random_session, run,
+}
+import ./typist { timing }
+
+fn typed(events: [KeyEvent]) -> List<KeyCode> {
+  events.filter(event => event.motion == :press and letters.has(event.key)).map(event => event.key)
+}
+
+test "every press gets one release, even if time goes backward" (seed: Int) {
+  var rng = random.new(seed)
+  for _ in 0..20 {
+    bindings = random_keymap(edit rng, any_effects)
+    var down = Set<KeyCode>()
+    for event in run(bindings, random_session(edit rng, gaps + [-250ms]), :punctual) {
+      expect if event.motion == :press { down.add(event.key) } else { down.swap_remove(event.key) }
+    }
+
+    expect down.is_empty()
+  }
+}
+
+// Letters that double as modifiers and layers may be missing, but nothing else may differ.
+test "letters come out in the order they were pressed" (seed: Int) {
+  var rng = random.new(seed)
+  for _ in 0..20 {
+    bindings = random_keymap(edit rng, [])
+    inputs = random_session(edit rng, gaps)
+    pressed = typed(inputs.map(input => input.event))
+    sent = typed(run(bindings, inputs, :punctual))
+
+    var matched = 0
+    for key in pressed {
+      if sent.get(matched) == key { matched += 1 }
+    }
+
+    expect matched == sent.size
+    bound = bindings.flat_map(binding => binding.keys)
+    expect sent.filter(key => not bound.has(key)) == pressed.filter(key => not bound.has(key))
+  }
+}
+
+// Types with up to four keys down at once. They come up in the order that they went down, and each
+// within the tap time.
+fn rolling_session(edit rng: random.Rng) -> List<Input> {
+  var inputs = List<Input>(), down = List<Input>(), time = Moment.epoch()
+  while inputs.size < 40 or not down.is_empty() {
+    key = pick(edit rng, letters)
+    time += pick(edit rng, gaps)
+    is_overdue = down.any(press => time - press.time >= timing.tap_time)
+    if is_overdue or inputs.size >= 40 or down.any(press => press.event.key == key) {
+      oldest = down.remove(0)
+      time = min(time, oldest.time + timing.tap_time - 1us)
+      inputs.push(Input { event: KeyEvent { ..oldest.event, motion: :release }, time })
+    } else {
+      press = Input { event: KeyEvent { key, motion: :press }, time }
+      inputs.push(press)
+      down.push(press)
+    }
+  }
+
+  inputs
+}
+
+test "rolled typing gives exactly its letters, and no modifier" (seed: Int) {
+  var rng = random.new(seed)
+  for _ in 0..20 {
+    inputs = rolling_session(edit rng)
+    sent = run(random_keymap(edit rng, []), inputs, :punctual)
+    expect typed(sent) == typed(inputs.map(input => input.event))
+    expect not sent.any(event => modifiers.has(event.key))
+  }
+}
+
+test "an early or missed timer changes nothing" (seed: Int) {
+  var rng = random.new(seed)
+  for _ in 0..20 {
+    bindings = random_keymap(edit rng, any_effects)
+    inputs = random_session(edit rng, gaps)
+    sent = run(bindings, inputs, :punctual)
+    expect run(bindings, inputs, :restless) == sent
+    expect run(bindings, inputs, :broken) == sent
+  }
+}

@@ -1,0 +1,81 @@
+// Makes random keymaps and typing, and runs them through the library.
+
+import random
+import taphold { Binding, Effect, KeyCode, KeyEvent, Output, Resolver }
+import ./typist { timing }
+
+// There are few keys, so that chords, holds and layers often collide.
+pub const letters: List<KeyCode> = [30, 31, 32, 33]
+pub const modifiers: List<KeyCode> = [29, 42]
+const modes: List<Effect> = [:key(29), :key(42), :layer(1), :layer(2)]
+pub const any_effects: List<Effect> = modes + [:key(30), :key(31), :key(1)]
+pub const gaps: List<Duration> = [0ms, 0ms, 1ms, 10ms, 20ms, 39ms, 40ms, 80ms, 199ms, 200ms]
+
+pub data Input { event: KeyEvent, time: Moment }
+
+pub fn pick<T: Copy>(edit rng: random.Rng, choices: [T]) -> T { choices[rng.below(choices.size)] }
+
+// A binding that's pressed has one of `pressed_effects`, and there are none if that's empty.
+pub fn random_keymap(edit rng: random.Rng, pressed_effects: [Effect]) -> List<Binding> {
+  var bindings = List<Binding>()
+  for _ in 0..rng.below(14) {
+    var keys = copy letters
+    rng.shuffle(edit keys)
+    keys.truncate(pick(edit rng, [1, 1, 1, 2, 2, 3]))
+    layer = pick(edit rng, [u8(0), 0, 1, 2])
+    binding = if pressed_effects.is_empty() or rng.below(2) == 0 {
+      Binding { layer, keys, trigger: :held, effect: pick(edit rng, modes) }
+    } else {
+      Binding { layer, keys, effect: pick(edit rng, pressed_effects) }
+    }
+
+    _ = Resolver.new(bindings + [binding], timing) catch _ { continue }
+    bindings.push(binding)
+  }
+
+  bindings
+}
+
+// Presses and releases letters at random, and ends with all of them up.
+pub fn random_session(edit rng: random.Rng, steps: [Duration]) -> List<Input> {
+  var inputs = List<Input>(), down = Set<KeyCode>(), time = Moment.epoch()
+  while inputs.size < 40 or not down.is_empty() {
+    key = pick(edit rng, if inputs.size < 40 { letters } else { down.keys() })
+    time += pick(edit rng, steps)
+    is_press = down.add(key)
+    if not is_press { down.swap_remove(key) }
+    inputs.push(Input {
+      event: KeyEvent { key, motion: if is_press { :press } else { :release } },
+      time,
+    })
+  }
+
+  inputs
+}
+
+// A restless timer wakes the daemon just before each event, and a broken one never does.
+pub type Timer = punctual | restless | broken
+
+pub fn run(bindings: [Binding], inputs: [Input], timer: Timer) -> List<KeyEvent> {
+  var resolver = Resolver.new(bindings, timing), all = Output { events: [], deadline: none }
+  for input in inputs {
+    while timer == :punctual and all.deadline is some(deadline) and deadline <= input.time {
+      collect(edit all, resolver.advance(deadline), deadline)
+    }
+
+    if timer == :restless {
+      collect(edit all, resolver.advance(input.time - 5ms), input.time - 5ms)
+    }
+
+    collect(edit all, resolver.push(input.event.key, input.event.motion, input.time), input.time)
+  }
+
+  expect all.deadline is none
+  all.events
+}
+
+fn collect(edit all: Output, output: Output, now: Moment) {
+  if output.deadline is some(deadline) { expect deadline > now }
+  all.events.extend(output.events)
+  all.deadline = output.deadline
+}
