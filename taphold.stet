@@ -48,6 +48,9 @@ export fn Resolver.new(bindings: [Binding], timing: Timing) -> Resolver fails Ba
   Resolver { keymap: Keymap.new(bindings, timing) }
 }
 
+// Says why a keymap was refused, in words for its author.
+export fn describe(problem: BadKeymap) -> Text { "{problem}" }
+
 // Takes the real keyboard's next event, and the time when it happened. Times are in microseconds
 // on any one clock. A press of a key that's already down is ignored, and so is a release of one
 // that's up.

@@ -1,0 +1,24 @@
+// Shorthand for writing a keymap in C. Each binding is a layer, an effect and one or more keys.
+#ifndef BINDINGS_H
+#define BINDINGS_H
+
+#include <linux/input-event-codes.h>
+
+#include "taphold.h"
+
+#define PRESSED(layer, effect, ...) BINDING(taphold_Trigger_pressed, layer, effect, __VA_ARGS__)
+#define HELD(layer, effect, ...) BINDING(taphold_Trigger_held, layer, effect, __VA_ARGS__)
+
+#define SEND(code) ((taphold_Effect){.kind = taphold_Effect_key, .key = (code)})
+#define LAYER(number) ((taphold_Effect){.kind = taphold_Effect_layer, .layer = (number)})
+
+#define COUNT(array) (sizeof(array) / sizeof *(array))
+#define MS(count) ((int64_t)(count) * 1000)
+
+#define BINDING(how, where, what, ...)                                         \
+  {                                                                            \
+    .layer = (where), .trigger = (how), .effect = what,                        \
+    .keys = {(uint16_t[]){__VA_ARGS__}, COUNT(((uint16_t[]){__VA_ARGS__})), 0} \
+  }
+
+#endif
