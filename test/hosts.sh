@@ -15,3 +15,7 @@ dist/library_test
 compile demo
 dist/demo > dist/demo.txt
 diff hosts/c/demo.txt dist/demo.txt
+
+compile daemon
+compile daemon_test
+dist/daemon_test dist/daemon

@@ -1,0 +1,144 @@
+// A small daemon. It reads Linux input events from standard input, and writes the rewritten ones to
+// standard output, so it goes between a program that grabs a keyboard and one that feeds uinput.
+#include <err.h>
+#include <linux/input.h>
+#include <poll.h>
+#include <signal.h>
+#include <sys/signalfd.h>
+#include <sys/timerfd.h>
+#include <unistd.h>
+
+#include "bindings.h"
+
+enum { SECOND = 1000000 };
+enum { VALUE_RELEASE, VALUE_PRESS, VALUE_REPEAT };
+
+struct daemon {
+  taphold_Resolver resolver;
+  taphold_Moment now, deadline;  // These are on the clock that stamps the input.
+  int timer;
+  struct input_event input;
+  size_t bytes_read;
+};
+
+static taphold_Resolver new_resolver(void) {
+  taphold_Binding keymap[] = {
+      HELD(0, SEND(KEY_LEFTCTRL), KEY_F),
+      HELD(0, SEND(KEY_RIGHTCTRL), KEY_J),
+      HELD(0, SEND(KEY_LEFTSHIFT), KEY_D),
+      HELD(0, SEND(KEY_RIGHTSHIFT), KEY_K),
+      HELD(0, SEND(KEY_LEFTALT), KEY_S, KEY_D),
+      PRESSED(0, SEND(KEY_ESC), KEY_J, KEY_K),
+
+      HELD(0, LAYER(1), KEY_SPACE),
+      PRESSED(1, SEND(KEY_LEFT), KEY_H),
+      PRESSED(1, SEND(KEY_DOWN), KEY_J),
+      PRESSED(1, SEND(KEY_UP), KEY_K),
+      PRESSED(1, SEND(KEY_RIGHT), KEY_L),
+  };
+  taphold_Timing timing = {.tap_time = MS(200), .chord_time = MS(40)};
+
+  taphold_ResolverOrBadKeymap made =
+      taphold_Resolver_new((taphold_BindingSlice){keymap, COUNT(keymap)}, &timing);
+  if (made.kind != taphold_ResolverOrBadKeymap_ok) {
+    taphold_Text message = taphold_describe(&made.failed);
+    errx(2, "%.*s", (int)message.size, message.data);
+  }
+  return made.ok;
+}
+
+static void write_event(taphold_Moment time, uint16_t type, uint16_t code, int32_t value) {
+  struct input_event event = {.type = type, .code = code, .value = value};
+  event.input_event_sec = time / SECOND;
+  event.input_event_usec = time % SECOND;
+  if (write(STDOUT_FILENO, &event, sizeof event) != sizeof event) err(1, "write");
+}
+
+// Sends the events, and sets or stops the timer. That's relative, so any clock may stamp the input.
+static void act_on(struct daemon *daemon, taphold_Output output) {
+  for (size_t i = 0; i < output.events.size; i++) {
+    taphold_KeyEvent event = output.events.data[i];
+    int value = event.motion == taphold_Motion_press ? VALUE_PRESS : VALUE_RELEASE;
+    write_event(daemon->now, EV_KEY, event.key, value);
+    write_event(daemon->now, EV_SYN, SYN_REPORT, 0);
+  }
+
+  struct itimerspec setting = {0};
+  if (output.deadline.is_some) {
+    daemon->deadline = output.deadline.value;
+    int64_t wait = daemon->deadline - daemon->now;
+    setting.it_value = (struct timespec){wait / SECOND, wait % SECOND * 1000};
+  }
+  if (timerfd_settime(daemon->timer, 0, &setting, NULL) < 0) err(1, "timerfd_settime");
+  taphold_drop_Output(&output);
+}
+
+// Repeats are dropped, since the desktop makes its own for the virtual key that's down.
+static void handle(struct daemon *daemon, struct input_event event) {
+  daemon->now = (int64_t)event.input_event_sec * SECOND + event.input_event_usec;
+  if (event.type == EV_SYN && event.code == SYN_DROPPED) {
+    act_on(daemon, taphold_Resolver_release_all(&daemon->resolver, daemon->now));
+  } else if (event.type != EV_KEY) {
+    write_event(daemon->now, event.type, event.code, event.value);
+  } else if (event.value != VALUE_REPEAT) {
+    taphold_Motion motion =
+        event.value == VALUE_RELEASE ? taphold_Motion_release : taphold_Motion_press;
+    act_on(daemon, taphold_Resolver_push(&daemon->resolver, event.code, motion, daemon->now));
+  }
+}
+
+// Returns what `read` did. A pipe may deliver an event in pieces.
+static ssize_t read_input(struct daemon *daemon) {
+  char *rest = (char *)&daemon->input + daemon->bytes_read;
+  ssize_t size = read(STDIN_FILENO, rest, sizeof daemon->input - daemon->bytes_read);
+  if (size > 0) daemon->bytes_read += size;
+  if (daemon->bytes_read == sizeof daemon->input) {
+    daemon->bytes_read = 0;
+    handle(daemon, daemon->input);
+  }
+  return size;
+}
+
+// Runs until a signal or the end of the input. Returns false, with errno set, if it can't go on.
+static bool run(struct daemon *daemon, int signals) {
+  struct pollfd waits[] = {
+      {signals, POLLIN, 0}, {STDIN_FILENO, POLLIN, 0}, {daemon->timer, POLLIN, 0}};
+  for (;;) {
+    if (poll(waits, COUNT(waits), -1) < 0) return false;
+    if (waits[0].revents) return true;
+
+    // Input comes before the timer, since it may have a release from before the deadline.
+    if (waits[1].revents) {
+      ssize_t size = read_input(daemon);
+      if (size <= 0) return size == 0;
+    } else {
+      daemon->now = daemon->deadline;
+      act_on(daemon, taphold_Resolver_advance(&daemon->resolver, daemon->now));
+    }
+  }
+}
+
+static int catch_stop_signals(void) {
+  sigset_t stops;
+  sigemptyset(&stops);
+  sigaddset(&stops, SIGHUP);
+  sigaddset(&stops, SIGINT);
+  sigaddset(&stops, SIGTERM);
+  sigprocmask(SIG_BLOCK, &stops, NULL);
+
+  int signals = signalfd(-1, &stops, 0);
+  if (signals < 0) err(1, "signalfd");
+  return signals;
+}
+
+int main(void) {
+  struct daemon daemon = {.resolver = new_resolver(), .timer = timerfd_create(CLOCK_MONOTONIC, 0)};
+  if (daemon.timer < 0) err(1, "timerfd_create");
+
+  bool ok = run(&daemon, catch_stop_signals());
+  if (!ok) warn("can't read the input");
+
+  act_on(&daemon, taphold_Resolver_release_all(&daemon.resolver, daemon.now));
+  taphold_drop_Resolver(&daemon.resolver);
+  return ok ? 0 : 1;
+}

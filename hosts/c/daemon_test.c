@@ -1,0 +1,113 @@
+// Runs the daemon that's named on the command line, with pipes in place of its keyboards.
+#include <assert.h>
+#include <linux/input.h>
+#include <signal.h>
+#include <stdbool.h>
+#include <sys/wait.h>
+#include <unistd.h>
+
+enum { UP, DOWN, REPEAT };
+
+struct child { pid_t pid; int input, output; };
+
+static struct child start(const char *program) {
+  int input[2], output[2];
+  assert(pipe(input) == 0 && pipe(output) == 0);
+  pid_t pid = fork();
+  assert(pid >= 0);
+  if (pid == 0) {
+    dup2(input[0], STDIN_FILENO);
+    dup2(output[1], STDOUT_FILENO);
+    close(input[1]);
+    execl(program, program, NULL);
+    _exit(127);
+  }
+
+  close(input[0]);
+  close(output[1]);
+  return (struct child){pid, input[1], output[0]};
+}
+
+// Writes a byte at a time, so that the daemon has to put each event together.
+static void put(struct child child, int ms, int type, int code, int value) {
+  struct input_event event = {.type = type, .code = code, .value = value};
+  event.input_event_sec = 1800000000 + ms / 1000;
+  event.input_event_usec = ms % 1000 * 1000;
+  for (size_t i = 0; i < sizeof event; i++) assert(write(child.input, (char *)&event + i, 1) == 1);
+}
+
+static bool next_key(struct child child, struct input_event *event) {
+  while (read(child.output, event, sizeof *event) == sizeof *event) {
+    if (event->type == EV_KEY) return true;
+  }
+  return false;
+}
+
+static void expect_key(struct child child, int code, int value) {
+  struct input_event event;
+  assert(next_key(child, &event) && event.code == code && event.value == value);
+  assert(read(child.output, &event, sizeof event) == sizeof event);
+  assert(event.type == EV_SYN && event.code == SYN_REPORT);
+}
+
+static void expect_clean_exit(struct child child) {
+  struct input_event event;
+  assert(!next_key(child, &event));
+  int status;
+  assert(waitpid(child.pid, &status, 0) == child.pid && status == 0);
+}
+
+// The daemon is paused meanwhile, so a slow machine can't make its timer fire between the events.
+static void test_a_backlog_is_judged_by_its_own_times(struct child child) {
+  assert(kill(child.pid, SIGSTOP) == 0 && waitpid(child.pid, NULL, WUNTRACED) == child.pid);
+  put(child, 0, EV_KEY, KEY_F, DOWN);
+  put(child, 60, EV_KEY, KEY_O, DOWN);
+  put(child, 90, EV_KEY, KEY_F, UP);
+  put(child, 150, EV_KEY, KEY_O, UP);
+  put(child, 900, EV_KEY, KEY_F, DOWN);
+  put(child, 1100, EV_KEY, KEY_F, UP);
+  close(child.input);
+  assert(kill(child.pid, SIGCONT) == 0);
+
+  expect_key(child, KEY_F, DOWN);
+  expect_key(child, KEY_F, UP);
+  expect_key(child, KEY_O, DOWN);
+  expect_key(child, KEY_O, UP);
+  expect_key(child, KEY_LEFTCTRL, DOWN);
+  expect_key(child, KEY_LEFTCTRL, UP);
+  expect_clean_exit(child);
+}
+
+// Only the daemon's own timer can decide this.
+static void hold_control(struct child child, int ms) {
+  put(child, ms, EV_KEY, KEY_F, DOWN);
+  put(child, ms, EV_SYN, SYN_REPORT, 0);
+  expect_key(child, KEY_LEFTCTRL, DOWN);
+}
+
+static void test_a_signal_releases_keys(struct child child) {
+  hold_control(child, 0);
+  assert(kill(child.pid, SIGTERM) == 0);
+  expect_key(child, KEY_LEFTCTRL, UP);
+  expect_clean_exit(child);
+}
+
+static void test_lost_input_releases_keys(struct child child) {
+  hold_control(child, 0);
+  put(child, 300, EV_SYN, SYN_DROPPED, 0);
+  put(child, 400, EV_KEY, KEY_A, REPEAT);
+  expect_key(child, KEY_LEFTCTRL, UP);
+
+  hold_control(child, 1000);
+  close(child.input);
+  expect_key(child, KEY_LEFTCTRL, UP);
+  expect_clean_exit(child);
+}
+
+int main(int argc, char **argv) {
+  assert(argc == 2);
+  alarm(60);  // A missing event would otherwise hang the test.
+  test_a_backlog_is_judged_by_its_own_times(start(argv[1]));
+  test_a_signal_releases_keys(start(argv[1]));
+  test_lost_input_releases_keys(start(argv[1]));
+}
