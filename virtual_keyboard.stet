@@ -2,17 +2,40 @@
 
 import ./keys { KeyCode, KeyEvent, is_modifier }
 
+// Whether `key` is down after these events, or none if it was ever pressed while down or released
+// while up.
+pub spec fn is_down_after(events: [KeyEvent], key: KeyCode) -> Bool? {
+  last = events.last() else return false
+  was_down = try is_down_after(events[..events.size - 1], key)
+  if last.key != key { return was_down }
+  if was_down == (last.motion == :release) { not was_down } else { none }
+}
+
+// The keys that these events type, leaving out modifiers.
+pub spec fn letters(events: [KeyEvent]) -> [KeyCode] {
+  events
+    .filter(event => event.motion == :press and not is_modifier(event.key))
+    .map(event => event.key)
+}
+
 pub type VirtualKeyboard {
   // A key is listed once for each time that it's being held, as when two real keys both mean Shift.
   pub readonly down: List<KeyCode> = [],
-  outbox: List<KeyEvent> = [],
+  pub readonly outbox: List<KeyEvent> = [],
+  pub readonly sent: ProofOnly<List<KeyEvent>> = proof_only([]),
 }
+  claim every key: KeyCode { is_down_after(@sent + @outbox, key) == @down.has(key) }
+
+pub spec fn VirtualKeyboard.typed(self) -> [KeyCode] { letters(@sent + @outbox) }
 
 pub fn VirtualKeyboard.new() -> VirtualKeyboard { VirtualKeyboard {} }
 
 // A modifier that's already down is shared. Any other key is struck again, so that no letter is
 // lost.
 pub fn VirtualKeyboard.press(edit self, key: KeyCode) {
+  claim @down == old @down + [key] and @sent == old @sent
+  claim @typed() == if is_modifier(key) { old @typed() } else { old @typed() + [key] }
+
   if not @down.has(key) {
     @outbox.push(KeyEvent { key, motion: :press })
   } else if not is_modifier(key) {
@@ -25,10 +48,22 @@ pub fn VirtualKeyboard.press(edit self, key: KeyCode) {
 
 // Undoes one `press`. The key comes up when nothing else holds it.
 pub fn VirtualKeyboard.release(edit self, key: KeyCode) {
+  claim every other: KeyCode {
+    @down.count_of(other) == (old @down).count_of(other) - if other == key { 1 } else { 0 }
+  }
+
+  claim @typed() == old @typed() and @sent == old @sent
+
   at = @down.find(key) else panic("only a key that was pressed is released")
   @down.remove(at)
   if not @down.has(key) { @outbox.push(KeyEvent { key, motion: :release }) }
 }
 
 // Returns the events since the last call, oldest first.
-pub fn VirtualKeyboard.take_events(edit self) -> List<KeyEvent> { replace(edit @outbox, []) }
+pub fn VirtualKeyboard.take_events(edit self) -> List<KeyEvent> {
+  claim @sent == old @sent + result and result == old @outbox and @outbox.is_empty()
+  claim @down == old @down and @typed() == old @typed()
+
+  @sent = proof_only(@sent + @outbox)
+  replace(edit @outbox, [])
+}
