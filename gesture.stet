@@ -20,6 +20,13 @@ type Verdict = yes | no | unknown_until(Moment)
 pub fn decide(keymap: Keymap, layers: [Layer], strokes: [Stroke], now: Moment) -> Decision {
   require not strokes.is_empty()
 
+  claim if result is :bound(index) {
+    index < keymap.bindings.size and keymap.bindings[index].keys.size <= strokes.size
+  }
+
+  // Nothing is ambiguous once every key is up.
+  claim if result is :wait_until(_) { strokes.any(stroke => stroke.release is none) }
+
   for index, binding in keymap.bindings {
     if not binding.keys.has(strokes[0].key) { continue }
     if binding.layer != 0 and not layers.has(binding.layer) { continue }

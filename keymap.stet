@@ -54,6 +54,7 @@ pub type Keymap {
   pub readonly bindings: List<Binding>,
   pub readonly timing: Timing,
 }
+  claim every binding in @bindings { not binding.keys.is_empty() }
 
 pub fn Keymap.new(bindings: [Binding], timing: Timing) -> Keymap fails BadKeymap {
   if timing.tap_time <= 0s or timing.chord_time <= 0s { fail :bad_timing }

@@ -3,10 +3,13 @@
 
 pub module
 
+// A panic would abort the daemon, and take the keyboard with it.
+must only panic explicitly
+
 import ./gesture { Stamp, Stroke }
 import ./keymap { Keymap }
 import ./keys
-import ./virtual_keyboard { VirtualKeyboard }
+import ./virtual_keyboard { VirtualKeyboard, is_down_after }
 
 pub type KeyCode = keys.KeyCode
 pub type Motion = keys.Motion
@@ -42,9 +45,31 @@ pub type Resolver {
   active: List<Active> = [],
   keyboard: VirtualKeyboard = VirtualKeyboard.new(),
 }
+  // **No stuck keys.** A virtual key is down only for something that's active, and whatever hasn't
+  // been released is still down on the real keyboard.
+  claim every key: KeyCode {
+    @keyboard.down.count_of(key) == @active.count(active => active.effect == :key(key))
+  }
+  claim every stroke in @waiting { stroke.release is not none or @real_down.has(stroke.key) }
+  claim every active in @active {
+    not active.keys.is_empty()
+      and (active.release is not none or active.keys.all(key => @real_down.has(key)))
+  }
+
+// Over all the events that were ever returned, each key's presses and releases alternate. If no
+// real key is down, each has ended with a release.
+spec fn Resolver.has_no_stuck_keys(self) -> Bool {
+  every key: KeyCode {
+    is_down_after(@keyboard.sent, key) is some(is_down) and not (is_down and @real_down.is_empty())
+  }
+}
 
 // Starts with every key up. A key that no binding matches stands for itself.
 export fn Resolver.new(bindings: [Binding], timing: Timing) -> Resolver fails BadKeymap {
+  claim if succeeds {
+    result.keyboard.sent.is_empty() and result.real_down.is_empty()
+  }
+
   Resolver { keymap: Keymap.new(bindings, timing) }
 }
 
@@ -55,6 +80,13 @@ export fn describe(problem: BadKeymap) -> Text { "{problem}" }
 // on any one clock. A press of a key that's already down is ignored, and so is a release of one
 // that's up.
 export fn Resolver.push(edit self, key: KeyCode, motion: Motion, time: Moment) -> Output {
+  // **No stuck keys.**
+  claim @keyboard.sent == old @keyboard.sent + result.events and @has_no_stuck_keys()
+  claim every other: KeyCode {
+    @real_down.has(other)
+      == if other == key { motion == :press } else { (old @real_down).has(other) }
+  }
+
   _ = @settle(time)  // The caller may have missed a deadline.
 
   stamp = @next_stamp(time)
@@ -69,6 +101,10 @@ export fn Resolver.push(edit self, key: KeyCode, motion: Motion, time: Moment) -
 // Makes the decisions that are due by `now`. Push every earlier event first. It's safe to call this
 // early, late or often.
 export fn Resolver.advance(edit self, now: Moment) -> Output {
+  // **No stuck keys.**
+  claim @keyboard.sent == old @keyboard.sent + result.events and @has_no_stuck_keys()
+  claim identical(@real_down, old @real_down)
+
   deadline = @settle(now)
   Output { events: @keyboard.take_events(), deadline }
 }
@@ -76,11 +112,16 @@ export fn Resolver.advance(edit self, now: Moment) -> Output {
 // Lets go of every real key at once. Call this before you exit, and when a keyboard is unplugged
 // or has dropped events. The resolver can still be used afterward.
 export fn Resolver.release_all(edit self, now: Moment) -> Output {
+  // **No stuck keys.**
+  claim @keyboard.sent == old @keyboard.sent + result.events and @has_no_stuck_keys()
+  claim @real_down.is_empty()
+  claim terminates
+
   _ = @settle(now)
 
   // The releases share a stamp, so no key seems to be held around another that was still down.
   stamp = @next_stamp(now)
-  for key in @real_down.keys() { @record_release(key, stamp) }
+  while not @real_down.is_empty() { @record_release(@real_down.key_at(0), stamp) }
   @advance(now)
 }
 
@@ -107,6 +148,10 @@ fn Resolver.record_release(edit self, key: KeyCode, stamp: Stamp) {
 
 // Acts on the waiting strokes until one is ambiguous, and returns when to look at that one again.
 fn Resolver.settle(edit self, now: Moment) -> Moment? {
+  claim terminates
+  claim identical(@real_down, old @real_down) and @keyboard.sent == old @keyboard.sent
+  claim if @real_down.is_empty() { @waiting.is_empty() and @active.is_empty() }
+
   loop {
     @end_finished()
     if @waiting.is_empty() { return none }
@@ -125,6 +170,8 @@ fn Resolver.held_layers(self) -> List<Layer> {
 
 // Gives the first `count` waiting strokes their meaning.
 fn Resolver.start(edit self, count: Size, effect: Effect) {
+  require 1 <= count <= @waiting.size
+
   strokes = @waiting[..count]
   release = strokes.filter_map(stroke => stroke.release).min_by(stamp => stamp.order)
   @active.push(Active { keys: strokes.map(stroke => stroke.key), effect, release })
@@ -134,6 +181,9 @@ fn Resolver.start(edit self, count: Size, effect: Effect) {
 
 // The newest ends first, so that a letter comes up before its modifier.
 fn Resolver.end_finished(edit self) {
+  claim @keyboard.sent == old @keyboard.sent
+  claim every active in @active { not active.is_finished(@waiting) }
+
   while @active.find_last_where(active => active.is_finished(@waiting)) is some(at) {
     if @active.remove(at).effect is :key(key) { @keyboard.release(key) }
   }

@@ -48,6 +48,8 @@ pub fn VirtualKeyboard.press(edit self, key: KeyCode) {
 
 // Undoes one `press`. The key comes up when nothing else holds it.
 pub fn VirtualKeyboard.release(edit self, key: KeyCode) {
+  proved require @down.has(key)
+
   claim every other: KeyCode {
     @down.count_of(other) == (old @down).count_of(other) - if other == key { 1 } else { 0 }
   }
