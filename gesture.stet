@@ -1,7 +1,7 @@
 // Tells what the typist meant, from the timing and the release order of their keys.
 
 import ./keymap { Binding, Keymap, Layer, Timing }
-import ./keys { KeyCode }
+import ./keys { KeyCode, is_modifier }
 
 // When an event happened. `order` counts the events, since several may have the same time.
 pub data Stamp { order: Size, time: Moment }
@@ -15,6 +15,17 @@ pub type Decision = bound(Size) | unbound | wait_until(Moment)
 
 type Verdict = yes | no | unknown_until(Moment)
 
+// Whether a stroke came up within the tap time, while a key that was pressed after it was still
+// down.
+pub spec fn is_rolled(strokes: [Stroke], at: Int, tap_time: Duration) -> Bool {
+  stroke = strokes.get(at) else return false
+  up = stroke.release else return false
+  up.time - stroke.press.time < tap_time and any next in strokes[at + 1..] {
+    next.press.order < up.order
+      and (next.release is none or (next.release is some(end) and end.order >= up.order))
+  }
+}
+
 // Decides what the first stroke means. A binding only gets its turn once all those that take
 // precedence have been ruled out.
 pub fn decide(keymap: Keymap, layers: [Layer], strokes: [Stroke], now: Moment) -> Decision {
@@ -22,6 +33,25 @@ pub fn decide(keymap: Keymap, layers: [Layer], strokes: [Stroke], now: Moment) -
 
   claim if result is :bound(index) {
     index < keymap.bindings.size and keymap.bindings[index].keys.size <= strokes.size
+  }
+
+  // **Rolls are typing.** A rolled stroke is never part of a hold. It's only a modifier if the
+  // keymap makes that key a plain one, like a real Shift.
+  claim if result is :bound(index) and keymap.bindings.get(index) is some(binding) {
+    every at in 0..binding.keys.size {
+      if is_rolled(strokes, at, keymap.timing.tap_time) {
+        binding.trigger == :pressed
+          and (binding.keys.size == 1 or not (binding.effect is :key(key) and is_modifier(key)))
+      }
+    }
+  }
+
+  // **No endless wait.** A deadline is in the future, but within the tap time or the chord time of
+  // a press.
+  claim if result is :wait_until(deadline) {
+    deadline >= now + 1us and any stroke in strokes {
+      deadline - stroke.press.time <= max(keymap.timing.tap_time, keymap.timing.chord_time)
+    }
   }
 
   // Nothing is ambiguous once every key is up.
@@ -86,17 +116,22 @@ fn Stroke.is_up_before(self, event: Stamp) -> Bool {
   @release is some(release) and release.order < event.order
 }
 
-// Whether the strokes are all down together for `duration`, from when the last was pressed.
+// Whether the strokes are all down together for `duration`. The caller's times may go backward, so
+// the last press needn't be the latest.
 fn stay_down(strokes: [Stroke], duration: Duration, now: Moment) -> Verdict {
   require not strokes.is_empty()
 
-  start = strokes[strokes.size - 1].press
-  if strokes.any(stroke => stroke.is_up_within(duration, start)) { return :no }
-  if strokes.any(stroke => stroke.release is not none) { return :yes }
-  if now - start.time < duration { :unknown_until(start.time + duration) } else { :yes }
-}
+  claim if result is :yes {
+    every stroke in strokes {
+      if stroke.release is some(up) { up.time - stroke.press.time >= duration }
+    }
+  }
 
-// The order is tested as well as the time, since the caller's times may go backward.
-fn Stroke.is_up_within(self, duration: Duration, start: Stamp) -> Bool {
-  @is_up_before(start) or (@release is some(release) and release.time - start.time < duration)
+  last_press = strokes[strokes.size - 1].press
+  if strokes.any(stroke => stroke.is_up_before(last_press)) { return :no }
+
+  start = strokes.map(stroke => stroke.press.time).max() else never
+  if strokes.any(stroke => stroke.release is some(up) and up.time - start < duration) { return :no }
+  if strokes.any(stroke => stroke.release is not none) { return :yes }
+  if now - start < duration { :unknown_until(start + duration) } else { :yes }
 }

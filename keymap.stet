@@ -54,7 +54,9 @@ pub type Keymap {
   pub readonly bindings: List<Binding>,
   pub readonly timing: Timing,
 }
+  claim @timing.tap_time > 0s and @timing.chord_time > 0s
   claim every binding in @bindings { not binding.keys.is_empty() }
+  claim every binding in @bindings { not turns_roll_into_modifier(binding) }
 
 pub fn Keymap.new(bindings: [Binding], timing: Timing) -> Keymap fails BadKeymap {
   if timing.tap_time <= 0s or timing.chord_time <= 0s { fail :bad_timing }

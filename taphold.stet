@@ -64,6 +64,16 @@ spec fn Resolver.has_no_stuck_keys(self) -> Bool {
   }
 }
 
+// There's a deadline exactly when a stroke is held back, and it's in the future, unless the clock
+// has reached the end of its range.
+spec fn Resolver.is_timely(self, deadline: Moment?, now: Moment) -> Bool {
+  if deadline is some(time) {
+    time >= now + 1us and not @waiting.is_empty()
+  } else {
+    @waiting.is_empty()
+  }
+}
+
 // Starts with every key up. A key that no binding matches stands for itself.
 export fn Resolver.new(bindings: [Binding], timing: Timing) -> Resolver fails BadKeymap {
   claim if succeeds {
@@ -87,6 +97,9 @@ export fn Resolver.push(edit self, key: KeyCode, motion: Motion, time: Moment) -
       == if other == key { motion == :press } else { (old @real_down).has(other) }
   }
 
+  // **No endless wait.**
+  claim @is_timely(result.deadline, time)
+
   _ = @settle(time)  // The caller may have missed a deadline.
 
   stamp = @next_stamp(time)
@@ -105,6 +118,9 @@ export fn Resolver.advance(edit self, now: Moment) -> Output {
   claim @keyboard.sent == old @keyboard.sent + result.events and @has_no_stuck_keys()
   claim identical(@real_down, old @real_down)
 
+  // **No endless wait.**
+  claim @is_timely(result.deadline, now)
+
   deadline = @settle(now)
   Output { events: @keyboard.take_events(), deadline }
 }
@@ -116,6 +132,9 @@ export fn Resolver.release_all(edit self, now: Moment) -> Output {
   claim @keyboard.sent == old @keyboard.sent + result.events and @has_no_stuck_keys()
   claim @real_down.is_empty()
   claim terminates
+
+  // **No endless wait.**
+  claim @is_timely(result.deadline, now)
 
   _ = @settle(now)
 
@@ -151,6 +170,7 @@ fn Resolver.settle(edit self, now: Moment) -> Moment? {
   claim terminates
   claim identical(@real_down, old @real_down) and @keyboard.sent == old @keyboard.sent
   claim if @real_down.is_empty() { @waiting.is_empty() and @active.is_empty() }
+  claim @is_timely(result, now)
 
   loop {
     @end_finished()

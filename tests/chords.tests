@@ -53,6 +53,10 @@ test "a chord is a modifier only after the tap time" {
   expect play(keymap, "+d +f @50 +c @99 -c -d -f") == "@99 +d -d +f +c -c -f"
 }
 
+test "a press with an earlier time than the last doesn't turn a roll into a held chord" {
+  expect play(keymap, "@500 +d @300 +f @520 -d -f") == "@520 +d -d +f -f"
+}
+
 test "a chord can hold a layer, and a layer can have chords" {
   expect play(keymap, "+s +space @50 +j +k @99 -s @150 -j") == "@90 +down @150 -down"
 }
