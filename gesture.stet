@@ -32,7 +32,11 @@ pub fn decide(keymap: Keymap, layers: [Layer], strokes: [Stroke], now: Moment) -
   require not strokes.is_empty()
 
   claim if result is :bound(index) {
-    index < keymap.bindings.size and keymap.bindings[index].keys.size <= strokes.size
+    index < keymap.bindings.size
+      and keymap.bindings[index].keys.size <= strokes.size
+      and every stroke in strokes[..keymap.bindings[index].keys.size] {
+        keymap.bindings[index].keys.has(stroke.key)
+      }
   }
 
   // **Rolls are typing.** A rolled stroke is never part of a hold. It's only a modifier if the

@@ -58,7 +58,21 @@ pub type Keymap {
   claim every binding in @bindings { not binding.keys.is_empty() }
   claim every binding in @bindings { not turns_roll_into_modifier(binding) }
 
+// Whether these keys can have this effect: one key as itself, or as some binding says.
+pub spec fn Keymap.allows(self, pressed: [KeyCode], effect: Effect) -> Bool {
+  if pressed.size == 1 and effect == :key(pressed[0]) { return true }
+  any binding in @bindings {
+    binding.effect == effect
+      and binding.keys.size == pressed.size
+      and pressed.all(key => binding.keys.has(key))
+  }
+}
+
 pub fn Keymap.new(bindings: [Binding], timing: Timing) -> Keymap fails BadKeymap {
+  claim if succeeds {
+    is_permutation(result.bindings, bindings) and result.timing == timing
+  }
+
   if timing.tap_time <= 0s or timing.chord_time <= 0s { fail :bad_timing }
 
   var seen = Set<(Layer, List<KeyCode>, Trigger)>()

@@ -9,7 +9,7 @@ must only panic explicitly
 import ./gesture { Stamp, Stroke }
 import ./keymap { Keymap }
 import ./keys
-import ./virtual_keyboard { VirtualKeyboard, is_down_after }
+import ./virtual_keyboard { VirtualKeyboard, is_down_after, letters }
 
 pub type KeyCode = keys.KeyCode
 pub type Motion = keys.Motion
@@ -44,6 +44,9 @@ pub type Resolver {
   waiting: List<Stroke> = [],
   active: List<Active> = [],
   keyboard: VirtualKeyboard = VirtualKeyboard.new(),
+
+  // All that has ever been active, oldest first.
+  decided: ProofOnly<List<Active>> = proof_only([]),
 }
   // **No stuck keys.** A virtual key is down only for something that's active, and whatever hasn't
   // been released is still down on the real keyboard.
@@ -55,6 +58,28 @@ pub type Resolver {
     not active.keys.is_empty()
       and (active.release is not none or active.keys.all(key => @real_down.has(key)))
   }
+  // **Order.** Each decision is one that the keymap allows, and types its letter in its turn.
+  claim every decision in @decided { @keymap.allows(decision.keys, decision.effect) }
+  claim @keyboard.typed() == letters_meant(@decided)
+  claim every method { identical(@keymap, old @keymap) }
+
+spec fn letters_meant(decisions: [Active]) -> [KeyCode] {
+  decisions.flat_map(decision => if decision.effect is :key(key) and not keys.is_modifier(key) {
+    [key]
+  } else {
+    []
+  })
+}
+
+// The keys that the decisions have used up, followed by those that are waiting. The exports claim
+// that this is exactly the real presses, in order.
+spec fn Resolver.presses(self) -> [KeyCode] {
+  @decided.flat_map(decision => decision.keys) + @waiting.map(stroke => stroke.key)
+}
+
+spec fn Resolver.has_typed_in_order(self) -> Bool {
+  letters(@keyboard.sent) == letters_meant(@decided)
+}
 
 // Over all the events that were ever returned, each key's presses and releases alternate. If no
 // real key is down, each has ended with a release.
@@ -77,7 +102,7 @@ spec fn Resolver.is_timely(self, deadline: Moment?, now: Moment) -> Bool {
 // Starts with every key up. A key that no binding matches stands for itself.
 export fn Resolver.new(bindings: [Binding], timing: Timing) -> Resolver fails BadKeymap {
   claim if succeeds {
-    result.keyboard.sent.is_empty() and result.real_down.is_empty()
+    result.keyboard.sent.is_empty() and result.real_down.is_empty() and result.presses().is_empty()
   }
 
   Resolver { keymap: Keymap.new(bindings, timing) }
@@ -96,6 +121,11 @@ export fn Resolver.push(edit self, key: KeyCode, motion: Motion, time: Moment) -
     @real_down.has(other)
       == if other == key { motion == :press } else { (old @real_down).has(other) }
   }
+
+  // **Order.**
+  spec is_new_press = motion == :press and not (old @real_down).has(key)
+  claim @presses() == if is_new_press { old @presses() + [key] } else { old @presses() }
+  claim @has_typed_in_order()
 
   // **No endless wait.**
   claim @is_timely(result.deadline, time)
@@ -118,6 +148,9 @@ export fn Resolver.advance(edit self, now: Moment) -> Output {
   claim @keyboard.sent == old @keyboard.sent + result.events and @has_no_stuck_keys()
   claim identical(@real_down, old @real_down)
 
+  // **Order.**
+  claim @presses() == old @presses() and @has_typed_in_order()
+
   // **No endless wait.**
   claim @is_timely(result.deadline, now)
 
@@ -132,6 +165,9 @@ export fn Resolver.release_all(edit self, now: Moment) -> Output {
   claim @keyboard.sent == old @keyboard.sent + result.events and @has_no_stuck_keys()
   claim @real_down.is_empty()
   claim terminates
+
+  // **Order.**
+  claim @presses() == old @presses() and @has_typed_in_order()
 
   // **No endless wait.**
   claim @is_timely(result.deadline, now)
@@ -171,6 +207,7 @@ fn Resolver.settle(edit self, now: Moment) -> Moment? {
   claim identical(@real_down, old @real_down) and @keyboard.sent == old @keyboard.sent
   claim if @real_down.is_empty() { @waiting.is_empty() and @active.is_empty() }
   claim @is_timely(result, now)
+  claim @presses() == old @presses()
 
   loop {
     @end_finished()
@@ -191,10 +228,15 @@ fn Resolver.held_layers(self) -> List<Layer> {
 // Gives the first `count` waiting strokes their meaning.
 fn Resolver.start(edit self, count: Size, effect: Effect) {
   require 1 <= count <= @waiting.size
+  proved require @keymap.allows(@waiting[..count].map(stroke => stroke.key), effect)
+
+  claim @presses() == old @presses()
 
   strokes = @waiting[..count]
   release = strokes.filter_map(stroke => stroke.release).min_by(stamp => stamp.order)
-  @active.push(Active { keys: strokes.map(stroke => stroke.key), effect, release })
+  active = Active { keys: strokes.map(stroke => stroke.key), effect, release }
+  @decided = proof_only(@decided + [active])
+  @active.push(active)
   @waiting.remove_range(0, count)
   if effect is :key(key) { @keyboard.press(key) }
 }
