@@ -20,3 +20,21 @@
    the daemon woke up.
 
 ## Other rules
+- "Within" a time means less than it. A key that's down for exactly the tap time is held.
+- A hold with no other key still presses and releases its modifier, so Control+click works.
+- The modifiers are Control, Shift, Alt and Meta on both sides, and Caps Lock, which desktops often
+  turn into Control. A real one, or a single key that's bound to one as `pressed`, acts on any key
+  that goes down under it. The roll rule isn't applied to those.
+- A letter's release is sent at once, even while a later key is ambiguous, so that it can't
+  auto-repeat. A modifier or a layer lasts until the keys that were pressed under it have been sent.
+- If two keys hold one modifier, it stays down until both are up. If two hold one letter, it's typed
+  twice, and comes up with the second release.
+- A chord ends when the first of its keys comes up. Its layer has to be on at its first press.
+- A press of a key that's down is ignored, and so is a release of one that's up. So the same key on
+  two keyboards counts as one.
+- An event with an earlier time than the last is taken as it is, since refusing a release would leave
+  a key stuck. The order of the calls is the order of the events.
+- `release_all` types whatever was still ambiguous, and doesn't drop it.
+- A binding whose effect is layer 0 does nothing, which disables its key.
+- A keymap is refused if a time isn't positive, a binding has no keys or has one twice, two bindings
+  have the same layer, keys and trigger, or a `pressed` chord is a modifier.

@@ -105,6 +105,10 @@ export fn Resolver.new(bindings: [Binding], timing: Timing) -> Resolver fails Ba
     result.keyboard.sent.is_empty() and result.real_down.is_empty() and result.presses().is_empty()
   }
 
+  claim if succeeds {
+    is_permutation(result.keymap.bindings, bindings) and result.keymap.timing == timing
+  }
+
   Resolver { keymap: Keymap.new(bindings, timing) }
 }
 
