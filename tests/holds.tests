@@ -86,3 +86,13 @@ test "unplugging releases every key and layer" {
 test "unplugging types what was waiting, and doesn't make a shortcut of it" {
   expect play(keymap, "+a +f +c -a @50 unplug @999") == "+a -a @50 +f -f +c -c"
 }
+
+test "unplugging after a missed deadline sends what a punctual timer would have" {
+  expect play(keymap, "+a @50 +f @400 unplug") == "+a @250 +ctrl @400 -ctrl -a"
+  expect play(keymap, "oversleep +a @50 +f @400 unplug") == "+a @400 +ctrl -ctrl -a"
+}
+
+test "a release after a missed deadline sends what a punctual timer would have" {
+  expect play(keymap, "+a @50 +f @400 -a") == "+a @250 +ctrl @400 -a"
+  expect play(keymap, "oversleep +a @50 +f @400 -a") == "+a @400 +ctrl -a"
+}

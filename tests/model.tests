@@ -2,7 +2,9 @@
 
 import random
 import taphold { Binding, Effect, KeyCode, KeyEvent }
-import ./sessions { Input, any_effects, gaps, modifiers, random_keymap, random_session, run }
+import ./sessions {
+  Input, any_effects, gaps, modifiers, presses_in, random_keymap, random_session, run,
+}
 import ./typist { timing }
 
 // What an application gets: a key, and the modifiers that were down with it.
@@ -13,15 +15,10 @@ data Span { key: KeyCode, down: Int, up: Int }
 data Held { effect: Effect, up: Int }
 
 fn spans_of(inputs: [Input]) -> List<Span> {
-  var spans = List<Span>()
-  for down, input in inputs {
-    if input.event.motion == :release { continue }
-    release = KeyEvent { ..input.event, motion: :release }
-    length = inputs[down..].find_where(later => later.event == release) else panic("it's stuck")
-    spans.push(Span { key: release.key, down, up: down + length })
-  }
-
-  spans
+  presses_in(inputs).map(((down, key)) => {
+    length = inputs[down..].find_where(later => later.lifts(key)) else panic("it's stuck")
+    Span { key, down, up: down + length }
+  })
 }
 
 fn first_up(spans: [Span]) -> Int { spans.map(span => span.up).min() else panic("no spans") }

@@ -3,13 +3,16 @@
 import random
 import taphold { KeyCode, KeyEvent }
 import ./sessions {
-  Input, any_effects, gaps, letters, modifiers, pick, random_keymap, random_session, run,
+  Input, any_effects, gaps, letters, modifiers, pick, presses_in, random_keymap, random_session,
+  run,
 }
 import ./typist { timing }
 
 fn typed(events: [KeyEvent]) -> List<KeyCode> {
   events.filter(event => event.motion == :press and letters.has(event.key)).map(event => event.key)
 }
+
+fn pressed_keys(inputs: [Input]) -> List<KeyCode> { presses_in(inputs).map(((_, key)) => key) }
 
 test "every press gets one release, even if time goes backward" (seed: Int) {
   var rng = random.new(seed)
@@ -30,7 +33,7 @@ test "letters come out in the order they were pressed" (seed: Int) {
   for _ in 0..20 {
     bindings = random_keymap(edit rng, [])
     inputs = random_session(edit rng, gaps)
-    pressed = typed(inputs.map(input => input.event))
+    pressed = pressed_keys(inputs)
     sent = typed(run(bindings, inputs, :punctual))
 
     var matched = 0
@@ -44,22 +47,23 @@ test "letters come out in the order they were pressed" (seed: Int) {
   }
 }
 
+data Press { key: KeyCode, time: Moment }
+
 // Types with up to four keys down at once. They come up in the order that they went down, and each
 // within the tap time.
 fn rolling_session(edit rng: random.Rng) -> List<Input> {
-  var inputs = List<Input>(), down = List<Input>(), time = Moment.epoch()
+  var inputs = List<Input>(), down = List<Press>(), time = Moment.epoch()
   while inputs.size < 40 or not down.is_empty() {
     key = pick(edit rng, letters)
     time += pick(edit rng, gaps)
     is_overdue = down.any(press => time - press.time >= timing.tap_time)
-    if is_overdue or inputs.size >= 40 or down.any(press => press.event.key == key) {
+    if is_overdue or inputs.size >= 40 or down.any(press => press.key == key) {
       oldest = down.remove(0)
       time = min(time, oldest.time + timing.tap_time - 1us)
-      inputs.push(Input { event: KeyEvent { ..oldest.event, motion: :release }, time })
+      inputs.push(Input { action: :release(oldest.key), time })
     } else {
-      press = Input { event: KeyEvent { key, motion: :press }, time }
-      inputs.push(press)
-      down.push(press)
+      inputs.push(Input { action: :press(key), time })
+      down.push(Press { key, time })
     }
   }
 
@@ -71,7 +75,7 @@ test "rolled typing gives exactly its letters, and no modifier" (seed: Int) {
   for _ in 0..20 {
     inputs = rolling_session(edit rng)
     sent = run(random_keymap(edit rng, []), inputs, :punctual)
-    expect typed(sent) == typed(inputs.map(input => input.event))
+    expect typed(sent) == pressed_keys(inputs)
     expect not sent.any(event => modifiers.has(event.key))
   }
 }

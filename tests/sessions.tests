@@ -11,7 +11,21 @@ const modes: List<Effect> = [:key(29), :key(42), :layer(1), :layer(2)]
 pub const any_effects: List<Effect> = modes + [:key(30), :key(31), :key(1)]
 pub const gaps: List<Duration> = [0ms, 0ms, 1ms, 10ms, 20ms, 39ms, 40ms, 80ms, 199ms, 200ms]
 
-pub data Input { event: KeyEvent, time: Moment }
+pub type Action = press(KeyCode) | release(KeyCode) | unplug
+pub data Input { action: Action, time: Moment }
+
+pub fn Input.lifts(self, key: KeyCode) -> Bool { @action == :release(key) or @action == :unplug }
+
+// Returns the index and the key of each press, leaving out those of a key that was already down.
+pub fn presses_in(inputs: [Input]) -> List<(Int, KeyCode)> {
+  var presses = List<(Int, KeyCode)>(), down = Set<KeyCode>()
+  for at, input in inputs {
+    down.retain(key => not input.lifts(key))
+    if input.action is :press(key) and down.add(key) { presses.push((at, key)) }
+  }
+
+  presses
+}
 
 pub fn pick<T: Copy>(edit rng: random.Rng, choices: [T]) -> T { choices[rng.below(choices.size)] }
 
@@ -36,18 +50,23 @@ pub fn random_keymap(edit rng: random.Rng, pressed_effects: [Effect]) -> List<Bi
   bindings
 }
 
-// Presses and releases letters at random, and ends with all of them up.
+// Presses and releases letters at random, and ends with all of them up. Now and then the keyboard
+// is unplugged, or a key repeats its last motion.
 pub fn random_session(edit rng: random.Rng, steps: [Duration]) -> List<Input> {
   var inputs = List<Input>(), down = Set<KeyCode>(), time = Moment.epoch()
-  while inputs.size < 40 or not down.is_empty() {
-    key = pick(edit rng, if inputs.size < 40 { letters } else { down.keys() })
+  while inputs.size < 48 or not down.is_empty() {
+    key = pick(edit rng, if inputs.size < 48 { letters } else { down.keys() })
     time += pick(edit rng, steps)
-    is_press = down.add(key)
-    if not is_press { down.swap_remove(key) }
-    inputs.push(Input {
-      event: KeyEvent { key, motion: if is_press { :press } else { :release } },
-      time,
-    })
+    action: Action = match rng.below(20) {
+      0 => :unplug
+      1 => if down.has(key) { :press(key) } else { :release(key) }
+      else => if down.has(key) { :release(key) } else { :press(key) }
+    }
+
+    input = Input { action, time }
+    down.retain(each => not input.lifts(each))
+    if action is :press(_) { down.add(key) }
+    inputs.push(input)
   }
 
   inputs
@@ -67,7 +86,13 @@ pub fn run(bindings: [Binding], inputs: [Input], timer: Timer) -> List<KeyEvent>
       collect(edit all, resolver.advance(input.time - 5ms), input.time - 5ms)
     }
 
-    collect(edit all, resolver.push(input.event.key, input.event.motion, input.time), input.time)
+    output = match input.action {
+      :press(key) => resolver.push(key, :press, input.time)
+      :release(key) => resolver.push(key, :release, input.time)
+      :unplug => resolver.release_all(input.time)
+    }
+
+    collect(edit all, output, input.time)
   }
 
   expect all.deadline is none

@@ -1,5 +1,6 @@
 // Plays the daemon's part. In a script, "+a" presses A, "-a" releases it, and "@50" says that what
-// follows happens 50 ms after the start. "unplug" releases every key.
+// follows happens 50 ms after the start. "unplug" releases every key, and after "oversleep" the
+// timer never wakes the daemon.
 
 import taphold { Binding, KeyCode, KeyEvent, Output, Resolver, Timing }
 
@@ -49,6 +50,7 @@ type Daemon {
   resolver: Resolver,
   now: Moment = Moment.epoch(),
   deadline: Moment? = none,
+  has_timer: Bool = true,
   last_sent: Moment = Moment.epoch(),
   words: List<Text> = [],
 }
@@ -62,7 +64,7 @@ fn Daemon.send(edit self, output: Output) {
 }
 
 fn Daemon.sleep_until(edit self, time: Moment) {
-  while @deadline is some(deadline) and deadline <= time {
+  while @has_timer and @deadline is some(deadline) and deadline <= time {
     @now = deadline
     output = @resolver.advance(deadline)
     @send(output)
@@ -77,6 +79,8 @@ pub fn play(bindings: [Binding], script: Str) -> Text {
   for word in script.words() {
     if word.strip_prefix("@") is some(ms) {
       daemon.sleep_until(Moment.from_ms(ms.to_int() else panic("a time is a number")))
+    } else if word == "oversleep" {
+      daemon.has_timer = false
     } else if word == "unplug" {
       output = daemon.resolver.release_all(daemon.now)
       daemon.send(output)
