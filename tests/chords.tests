@@ -1,5 +1,5 @@
 import taphold { Binding }
-import ./typist { code, play }
+import ./typist { code, play, slow_chords }
 
 const keymap: List<Binding> = [
   Binding { keys: [code("j"), code("k")], effect: :key(code("esc")) },
@@ -51,6 +51,21 @@ test "a chord is a modifier only after the tap time" {
   expect play(keymap, "+d @20 +f @300 +c -c -d -f") == "@220 +ctrl @300 +c -c -ctrl"
   expect play(keymap, "+d @20 +f @219 -d -f") == "@219 +d -d +f -f"
   expect play(keymap, "+d +f @50 +c @99 -c -d -f") == "@99 +d -d +f +c -c -f"
+}
+
+test "a held chord needs just the tap time, even if the chord time is longer" {
+  expect play(keymap, "+d @79 +f @108 -d -f", slow_chords) == "@108 +d -d +f -f"
+  expect play(keymap, "+d @79 +f @129 -d -f", slow_chords) == "@109 +ctrl @129 -ctrl"
+}
+
+test "a pressed chord needs the whole chord time, even if the tap time is shorter" {
+  expect play(keymap, "+k +j @50 -k @99 -j", slow_chords) == "@50 +k -k @80 +shift @99 -shift"
+  expect play(keymap, "+k +j @99 -k -j", slow_chords) == "@80 +esc @99 -esc"
+}
+
+test "a key that may start a chord isn't a hold until the chord is ruled out" {
+  expect play(keymap, "+j @50 -j", slow_chords) == "@50 +shift -shift"
+  expect play(keymap, "+j @99 -j", slow_chords) == "@80 +shift @99 -shift"
 }
 
 test "a press with an earlier time than the last doesn't turn a roll into a held chord" {

@@ -1,5 +1,5 @@
 import taphold { Binding, Output, Resolver }
-import ./typist { code, play, timing }
+import ./typist { code, play, slow_chords, timing }
 
 const keymap: List<Binding> = [
   Binding { keys: [code("f")], trigger: :held, effect: :key(code("ctrl")) },
@@ -20,6 +20,11 @@ test "a key that's down for the tap time is a modifier" {
   expect play(keymap, "+f @200 -f") == "@200 +ctrl -ctrl"
   expect play(keymap, "+caps @300 +c @350 -caps @360 -c") == "@200 +alt @300 +c @350 -alt @360 -c"
   expect play(keymap, "+f @50 +c @250 -f -c") == "@200 +ctrl +c @250 -ctrl -c"
+}
+
+test "a hold doesn't wait for a chord time that's longer" {
+  expect play(keymap, "+f @29 -f", slow_chords) == "@29 +f -f"
+  expect play(keymap, "+f @50 -f", slow_chords) == "@30 +ctrl @50 -ctrl"
 }
 
 test "a quick hold around a whole stroke is a modifier" {

@@ -1,11 +1,11 @@
 // A plain version that reads a finished session with hindsight, so it has no queue and no timers.
 
 import random
-import taphold { Binding, Effect, KeyCode, KeyEvent }
+import taphold { Binding, Effect, KeyCode, KeyEvent, Timing }
 import ./sessions {
-  Input, any_effects, gaps, modifiers, presses_in, random_keymap, random_session, run,
+  Input, any_effects, gaps, modifiers, pick, presses_in, random_keymap, random_session, run,
+  timings,
 }
-import ./typist { timing }
 
 // What an application gets: a key, and the modifiers that were down with it.
 data Keypress { key: KeyCode, modifiers: List<KeyCode> }
@@ -23,7 +23,7 @@ fn spans_of(inputs: [Input]) -> List<Span> {
 
 fn first_up(spans: [Span]) -> Int { spans.map(span => span.up).min() else panic("no spans") }
 
-fn matches(binding: Binding, spans: [Span], inputs: [Input]) -> Bool {
+fn matches(binding: Binding, timing: Timing, spans: [Span], inputs: [Input]) -> Bool {
   own = spans.first_items(binding.keys.size)
   if own.map(span => span.key).sorted() != binding.keys.sorted() { return false }
 
@@ -41,13 +41,13 @@ fn matches(binding: Binding, spans: [Span], inputs: [Input]) -> Bool {
     or (not inner.is_empty() and inner.all(span => span.up < up))
 }
 
-fn expected_keypresses(bindings: [Binding], inputs: [Input]) -> List<Keypress> {
+fn expected_keypresses(bindings: [Binding], timing: Timing, inputs: [Input]) -> List<Keypress> {
   var spans = spans_of(inputs), held = List<Held>(), keypresses = List<Keypress>()
   while spans.first() is some(first) {
     effects = held.filter(each => each.up > first.down).map(each => each.effect)
     candidates = bindings
       .filter(binding => binding.layer == 0 or effects.has(:layer(binding.layer)))
-      .filter(binding => matches(binding, spans, inputs))
+      .filter(binding => matches(binding, timing, spans, inputs))
     best = candidates.max_by(each => (each.keys.size, each.layer, each.trigger == :held))
       else Binding { keys: [first.key], effect: :key(first.key) }
 
@@ -82,9 +82,12 @@ fn keypresses_in(events: [KeyEvent]) -> List<Keypress> {
 
 test "applications get the keys and modifiers that hindsight says" (seed: Int) {
   var rng = random.new(seed)
-  for _ in 0..20 {
+  for _ in 0..40 {
+    timing = pick(edit rng, timings)
+    steps = gaps(timing)
     bindings = random_keymap(edit rng, any_effects)
-    inputs = random_session(edit rng, gaps[..4 + rng.below(gaps.size - 3)])  // Some are all fast.
-    expect keypresses_in(run(bindings, inputs, :punctual)) == expected_keypresses(bindings, inputs)
+    inputs = random_session(edit rng, steps[..4 + rng.below(steps.size - 3)])  // Some are fast.
+    sent = run(bindings, timing, inputs, :punctual)
+    expect keypresses_in(sent) == expected_keypresses(bindings, timing, inputs)
   }
 }

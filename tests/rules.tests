@@ -1,12 +1,11 @@
 // Tries each rule in NOTES.md on whole sessions, looking only at what goes in and what comes out.
 
 import random
-import taphold { KeyCode, KeyEvent }
+import taphold { KeyCode, KeyEvent, Timing }
 import ./sessions {
   Input, any_effects, gaps, letters, modifiers, pick, presses_in, random_keymap, random_session,
-  run,
+  run, timings,
 }
-import ./typist { timing }
 
 fn typed(events: [KeyEvent]) -> List<KeyCode> {
   events.filter(event => event.motion == :press and letters.has(event.key)).map(event => event.key)
@@ -16,10 +15,12 @@ fn pressed_keys(inputs: [Input]) -> List<KeyCode> { presses_in(inputs).map(((_, 
 
 test "every press gets one release, even if time goes backward" (seed: Int) {
   var rng = random.new(seed)
-  for _ in 0..20 {
+  for _ in 0..40 {
+    timing = pick(edit rng, timings)
     bindings = random_keymap(edit rng, any_effects)
+    inputs = random_session(edit rng, gaps(timing) + [-250ms])
     var down = Set<KeyCode>()
-    for event in run(bindings, random_session(edit rng, gaps + [-250ms]), :punctual) {
+    for event in run(bindings, timing, inputs, :punctual) {
       expect if event.motion == :press { down.add(event.key) } else { down.swap_remove(event.key) }
     }
 
@@ -30,11 +31,12 @@ test "every press gets one release, even if time goes backward" (seed: Int) {
 // Letters that double as modifiers and layers may be missing, but nothing else may differ.
 test "letters come out in the order they were pressed" (seed: Int) {
   var rng = random.new(seed)
-  for _ in 0..20 {
+  for _ in 0..40 {
+    timing = pick(edit rng, timings)
     bindings = random_keymap(edit rng, [])
-    inputs = random_session(edit rng, gaps)
+    inputs = random_session(edit rng, gaps(timing))
     pressed = pressed_keys(inputs)
-    sent = typed(run(bindings, inputs, :punctual))
+    sent = typed(run(bindings, timing, inputs, :punctual))
 
     var matched = 0
     for key in pressed {
@@ -51,11 +53,11 @@ data Press { key: KeyCode, time: Moment }
 
 // Types with up to four keys down at once. They come up in the order that they went down, and each
 // within the tap time.
-fn rolling_session(edit rng: random.Rng) -> List<Input> {
+fn rolling_session(edit rng: random.Rng, timing: Timing) -> List<Input> {
   var inputs = List<Input>(), down = List<Press>(), time = Moment.epoch()
   while inputs.size < 40 or not down.is_empty() {
     key = pick(edit rng, letters)
-    time += pick(edit rng, gaps)
+    time += pick(edit rng, gaps(timing))
     is_overdue = down.any(press => time - press.time >= timing.tap_time)
     if is_overdue or inputs.size >= 40 or down.any(press => press.key == key) {
       oldest = down.remove(0)
@@ -72,9 +74,10 @@ fn rolling_session(edit rng: random.Rng) -> List<Input> {
 
 test "rolled typing gives exactly its letters, and no modifier" (seed: Int) {
   var rng = random.new(seed)
-  for _ in 0..20 {
-    inputs = rolling_session(edit rng)
-    sent = run(random_keymap(edit rng, []), inputs, :punctual)
+  for _ in 0..40 {
+    timing = pick(edit rng, timings)
+    inputs = rolling_session(edit rng, timing)
+    sent = run(random_keymap(edit rng, []), timing, inputs, :punctual)
     expect typed(sent) == pressed_keys(inputs)
     expect not sent.any(event => modifiers.has(event.key))
   }
@@ -82,11 +85,12 @@ test "rolled typing gives exactly its letters, and no modifier" (seed: Int) {
 
 test "an early or missed timer changes nothing" (seed: Int) {
   var rng = random.new(seed)
-  for _ in 0..20 {
+  for _ in 0..40 {
+    timing = pick(edit rng, timings)
     bindings = random_keymap(edit rng, any_effects)
-    inputs = random_session(edit rng, gaps)
-    sent = run(bindings, inputs, :punctual)
-    expect run(bindings, inputs, :restless) == sent
-    expect run(bindings, inputs, :broken) == sent
+    inputs = random_session(edit rng, gaps(timing))
+    sent = run(bindings, timing, inputs, :punctual)
+    expect run(bindings, timing, inputs, :restless) == sent
+    expect run(bindings, timing, inputs, :broken) == sent
   }
 }

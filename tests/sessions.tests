@@ -1,15 +1,27 @@
 // Makes random keymaps and typing, and runs them through the library.
 
 import random
-import taphold { Binding, Effect, KeyCode, KeyEvent, Output, Resolver }
-import ./typist { timing }
+import taphold { Binding, Effect, KeyCode, KeyEvent, Output, Resolver, Timing }
+import ./typist
 
 // There are few keys, so that chords, holds and layers often collide.
 pub const letters: List<KeyCode> = [30, 31, 32, 33]
 pub const modifiers: List<KeyCode> = [29, 42]
 const modes: List<Effect> = [:key(29), :key(42), :layer(1), :layer(2)]
 pub const any_effects: List<Effect> = modes + [:key(30), :key(31), :key(1)]
-pub const gaps: List<Duration> = [0ms, 0ms, 1ms, 10ms, 20ms, 39ms, 40ms, 80ms, 199ms, 200ms]
+
+// The chord time may be shorter than the tap time, longer or the same.
+pub const timings: List<Timing> = [
+  typist.timing,
+  typist.slow_chords,
+  Timing { tap_time: 40ms, chord_time: 40ms },
+]
+
+// Returns pauses between events, shortest first, with some on each side of both times.
+pub fn gaps(timing: Timing) -> List<Duration> {
+  around = [timing.chord_time, timing.tap_time].flat_map(time => [time - 1ms, time - 1us, time])
+  (around + [0ms, 0ms, 1us, 1ms, 10ms, 20ms, 2 * timing.chord_time]).sorted()
+}
 
 pub type Action = press(KeyCode) | release(KeyCode) | unplug
 pub data Input { action: Action, time: Moment }
@@ -43,7 +55,7 @@ pub fn random_keymap(edit rng: random.Rng, pressed_effects: [Effect]) -> List<Bi
       Binding { layer, keys, effect: pick(edit rng, pressed_effects) }
     }
 
-    _ = Resolver.new(bindings + [binding], timing) catch _ { continue }
+    _ = Resolver.new(bindings + [binding], typist.timing) catch _ { continue }
     bindings.push(binding)
   }
 
@@ -75,7 +87,7 @@ pub fn random_session(edit rng: random.Rng, steps: [Duration]) -> List<Input> {
 // A restless timer wakes the daemon just before each event, and a broken one never does.
 pub type Timer = punctual | restless | broken
 
-pub fn run(bindings: [Binding], inputs: [Input], timer: Timer) -> List<KeyEvent> {
+pub fn run(bindings: [Binding], timing: Timing, inputs: [Input], timer: Timer) -> List<KeyEvent> {
   var resolver = Resolver.new(bindings, timing), all = Output { events: [], deadline: none }
   for input in inputs {
     while timer == :punctual and all.deadline is some(deadline) and deadline <= input.time {

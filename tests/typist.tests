@@ -5,6 +5,7 @@
 import taphold { Binding, KeyCode, KeyEvent, Output, Resolver, Timing }
 
 pub const timing = Timing { tap_time: 200ms, chord_time: 40ms }
+pub const slow_chords = Timing { tap_time: 30ms, chord_time: 80ms }
 
 const codes: Map<Text, KeyCode> = Map.of_pairs([
   ("esc", 1),
@@ -74,8 +75,8 @@ fn Daemon.sleep_until(edit self, time: Moment) {
 }
 
 // Returns what the virtual keyboard gets and when, as a script.
-pub fn play(bindings: [Binding], script: Str) -> Text {
-  var daemon = Daemon { resolver: Resolver.new(bindings, timing) }
+pub fn play(bindings: [Binding], script: Str, times: Timing = timing) -> Text {
+  var daemon = Daemon { resolver: Resolver.new(bindings, times) }
   for word in script.words() {
     if word.strip_prefix("@") is some(ms) {
       daemon.sleep_until(Moment.from_ms(ms.to_int() else panic("a time is a number")))
