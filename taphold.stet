@@ -61,6 +61,8 @@ pub type Resolver {
   // **Order.** Each decision is one that the keymap allows, and types its letter in its turn.
   claim every decision in @decided { @keymap.allows(decision.keys, decision.effect) }
   claim @keyboard.typed() == letters_meant(@decided)
+  // This is proved of each method, though the C header lists it as not proved. So each export says
+  // it again, where the header reports it correctly.
   claim every method { identical(@keymap, old @keymap) }
 
 spec fn letters_meant(decisions: [Active]) -> [KeyCode] {
@@ -130,6 +132,7 @@ export fn Resolver.push(edit self, key: KeyCode, motion: Motion, time: Moment) -
   spec is_new_press = motion == :press and not (old @real_down).has(key)
   claim @presses() == if is_new_press { old @presses() + [key] } else { old @presses() }
   claim @has_typed_in_order()
+  claim identical(@keymap, old @keymap)
 
   // **No endless wait.**
   claim @is_timely(result.deadline, time)
@@ -154,6 +157,7 @@ export fn Resolver.advance(edit self, now: Moment) -> Output {
 
   // **Order.**
   claim @presses() == old @presses() and @has_typed_in_order()
+  claim identical(@keymap, old @keymap)
 
   // **No endless wait.**
   claim @is_timely(result.deadline, now)
@@ -172,6 +176,7 @@ export fn Resolver.release_all(edit self, now: Moment) -> Output {
 
   // **Order.**
   claim @presses() == old @presses() and @has_typed_in_order()
+  claim identical(@keymap, old @keymap)
 
   // **No endless wait.**
   claim @is_timely(result.deadline, now)
