@@ -3,7 +3,7 @@
 import ./keymap { Binding, Keymap, Layer, Timing }
 import ./keys { KeyCode, is_modifier }
 
-// When an event happened. `order` counts the events, since several may have the same time.
+// When an event happened. `order` counts the inputs, since several may have the same time.
 pub data Stamp { order: Size, time: Moment }
 
 // One press of a real key, with its release if that has come.

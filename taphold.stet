@@ -7,6 +7,7 @@ pub module
 must only panic explicitly
 
 import ./gesture { Stamp, Stroke }
+import ./history { Action, Input, are_latest }
 import ./keymap { Keymap }
 import ./keys
 import ./virtual_keyboard { VirtualKeyboard, is_down_after, letters }
@@ -38,7 +39,7 @@ type Active { keys: List<KeyCode>, effect: Effect, release: Stamp? }
 pub type Resolver {
   keymap: Keymap,
   real_down: Set<KeyCode> = Set(),
-  event_count: Size = 0,
+  input_count: Size = 0,
 
   // The strokes that are held back, in the order they were pressed. The first is ambiguous.
   waiting: List<Stroke> = [],
@@ -47,6 +48,9 @@ pub type Resolver {
 
   // All that has ever been active, oldest first.
   decided: ProofOnly<List<Active>> = proof_only([]),
+
+  // All that the caller has said, oldest first. A stamp's order is an index into this.
+  inputs: ProofOnly<List<Input>> = proof_only([]),
 }
   // **No stuck keys.** A virtual key is down only for something that's active, and whatever hasn't
   // been released is still down on the real keyboard.
@@ -64,6 +68,8 @@ pub type Resolver {
   // This is proved of each method, though the C header lists it as not proved. So each export says
   // it again, where the header reports it correctly.
   claim every method { identical(@keymap, old @keymap) }
+  // **Rolls are typing.** Decisions are made from the real times and order of the keys.
+  claim @input_count == @inputs.size and are_latest(@inputs, @waiting)
 
 spec fn letters_meant(decisions: [Active]) -> [KeyCode] {
   decisions.flat_map(decision => if decision.effect is :key(key) and not keys.is_modifier(key) {
@@ -107,6 +113,7 @@ export fn Resolver.new(bindings: [Binding], timing: Timing) -> Resolver fails Ba
     result.keyboard.sent.is_empty() and result.real_down.is_empty() and result.presses().is_empty()
   }
 
+  claim if succeeds { result.inputs.is_empty() }
   claim if succeeds {
     is_permutation(result.keymap.bindings, bindings) and result.keymap.timing == timing
   }
@@ -134,18 +141,30 @@ export fn Resolver.push(edit self, key: KeyCode, motion: Motion, time: Moment) -
   claim @has_typed_in_order()
   claim identical(@keymap, old @keymap)
 
+  // **Rolls are typing.**
+  spec action = if motion == :release {
+    Action.release(key)
+  } else if is_new_press {
+    Action.press(key)
+  } else {
+    Action.tick
+  }
+
+  claim @inputs == old @inputs + [Input { action: :tick, time }, Input { action, time }]
+
   // **No endless wait.**
   claim @is_timely(result.deadline, time)
 
+  @record_tick(time)
   _ = @settle(time)  // The caller may have missed a deadline.
 
-  stamp = @next_stamp(time)
   match motion {
-    :press => @record_press(key, stamp)
-    :release => @record_release(key, stamp)
+    :press if @real_down.has(key) => @record_tick(time)
+    :press => @record_press(key, time)
+    :release => @record_release(key, time)
   }
 
-  @advance(time)
+  @respond(time)
 }
 
 // Makes the decisions that are due by `now`. Push every earlier event first. It's safe to call this
@@ -159,11 +178,14 @@ export fn Resolver.advance(edit self, now: Moment) -> Output {
   claim @presses() == old @presses() and @has_typed_in_order()
   claim identical(@keymap, old @keymap)
 
+  // **Rolls are typing.**
+  claim @inputs == old @inputs + [Input { action: :tick, time: now }]
+
   // **No endless wait.**
   claim @is_timely(result.deadline, now)
 
-  deadline = @settle(now)
-  Output { events: @keyboard.take_events(), deadline }
+  @record_tick(now)
+  @respond(now)
 }
 
 // Lets go of every real key at once. Call this before you exit, and when a keyboard is unplugged
@@ -178,27 +200,34 @@ export fn Resolver.release_all(edit self, now: Moment) -> Output {
   claim @presses() == old @presses() and @has_typed_in_order()
   claim identical(@keymap, old @keymap)
 
+  // **Rolls are typing.**
+  claim @inputs
+    == old @inputs + [Input { action: :tick, time: now }, Input { action: :release_all, time: now }]
+
   // **No endless wait.**
   claim @is_timely(result.deadline, now)
 
-  _ = @settle(now)
+  @record_tick(now)
+  _ = @settle(now)  // The caller may have missed a deadline.
 
-  // The releases share a stamp, so no key seems to be held around another that was still down.
-  stamp = @next_stamp(now)
-  while not @real_down.is_empty() { @record_release(@real_down.key_at(0), stamp) }
-  @advance(now)
+  @record_release_all(now)
+  @respond(now)
 }
 
-fn Resolver.next_stamp(edit self, time: Moment) -> Stamp {
-  @event_count += 1
-  Stamp { order: @event_count, time }
+fn Resolver.record_tick(edit self, time: Moment) {
+  @inputs = proof_only(@inputs + [Input { action: :tick, time }])
+  @input_count += 1
 }
 
-fn Resolver.record_press(edit self, key: KeyCode, stamp: Stamp) {
-  if @real_down.add(key) { @waiting.push(Stroke { key, press: stamp }) }
+fn Resolver.record_press(edit self, key: KeyCode, time: Moment) {
+  @waiting.push(Stroke { key, press: Stamp { order: @input_count, time } })
+  @real_down.add(key)
+  @inputs = proof_only(@inputs + [Input { action: :press(key), time }])
+  @input_count += 1
 }
 
-fn Resolver.record_release(edit self, key: KeyCode, stamp: Stamp) {
+fn Resolver.record_release(edit self, key: KeyCode, time: Moment) {
+  stamp = Stamp { order: @input_count, time }
   for edit stroke in @waiting {
     if stroke.key == key and stroke.release is none { stroke.release = stamp }
   }
@@ -208,6 +237,34 @@ fn Resolver.record_release(edit self, key: KeyCode, stamp: Stamp) {
   }
 
   @real_down.swap_remove(key)
+  @inputs = proof_only(@inputs + [Input { action: :release(key), time }])
+  @input_count += 1
+}
+
+// The releases share a stamp, so no key seems to be held around another that was still down.
+fn Resolver.record_release_all(edit self, time: Moment) {
+  stamp = Stamp { order: @input_count, time }
+  for edit stroke in @waiting {
+    if stroke.release is none { stroke.release = stamp }
+  }
+
+  for edit active in @active {
+    if active.release is none { active.release = stamp }
+  }
+
+  @real_down.clear()
+  @inputs = proof_only(@inputs + [Input { action: :release_all, time }])
+  @input_count += 1
+}
+
+fn Resolver.respond(edit self, now: Moment) -> Output {
+  claim @keyboard.sent == old @keyboard.sent + result.events and @has_no_stuck_keys()
+  claim identical(@real_down, old @real_down) and @inputs == old @inputs
+  claim @presses() == old @presses() and @has_typed_in_order()
+  claim @is_timely(result.deadline, now)
+
+  deadline = @settle(now)
+  Output { events: @keyboard.take_events(), deadline }
 }
 
 // Acts on the waiting strokes until one is ambiguous, and returns when to look at that one again.
@@ -216,7 +273,7 @@ fn Resolver.settle(edit self, now: Moment) -> Moment? {
   claim identical(@real_down, old @real_down) and @keyboard.sent == old @keyboard.sent
   claim if @real_down.is_empty() { @waiting.is_empty() and @active.is_empty() }
   claim @is_timely(result, now)
-  claim @presses() == old @presses()
+  claim @presses() == old @presses() and @inputs == old @inputs
 
   loop {
     @end_finished()
