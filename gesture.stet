@@ -26,6 +26,23 @@ pub spec fn is_rolled(strokes: [Stroke], at: Int, tap_time: Duration) -> Bool {
   }
 }
 
+// Whether the first stroke has been down for the tap time, or was let go after every key that was
+// pressed under it.
+pub spec fn is_deliberate(strokes: [Stroke], tap_time: Duration, now: Moment) -> Bool {
+  first = strokes.first() else return false
+  if first.release is some(up) {
+    up.time - first.press.time >= tap_time
+      or ((any inner in strokes[1..] { inner.press.order < up.order })
+        and every inner in strokes[1..] {
+          inner.press.order > up.order or (inner.release is some(end) and end.order < up.order)
+        })
+  } else {
+    now - first.press.time >= tap_time or any other in strokes {
+      other.release is some(up) and up.time - first.press.time >= tap_time
+    }
+  }
+}
+
 // Decides what the first stroke means. A binding only gets its turn once all those that take
 // precedence have been ruled out.
 pub fn decide(keymap: Keymap, layers: [Layer], strokes: [Stroke], now: Moment) -> Decision {
@@ -48,6 +65,11 @@ pub fn decide(keymap: Keymap, layers: [Layer], strokes: [Stroke], now: Moment) -
           and (binding.keys.size == 1 or not (binding.effect is :key(key) and is_modifier(key)))
       }
     }
+  }
+
+  claim if result is :bound(index) and keymap.bindings.get(index) is some(binding) {
+    (binding.layer == 0 or layers.has(binding.layer))
+      and (binding.trigger == :pressed or is_deliberate(strokes, keymap.timing.tap_time, now))
   }
 
   // **No endless wait.** A deadline is in the future, but within the tap time or the chord time of

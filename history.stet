@@ -45,3 +45,64 @@ pub spec fn are_latest(inputs: [Input], strokes: [Stroke]) -> Bool {
       }
     })
 }
+
+// Whether keys were pressed between `from` and `to`, and all came up before `to`.
+spec fn has_whole_strokes(inputs: [Input], from: Int, to: Int) -> Bool {
+  0 <= from < to <= inputs.size
+    and (any at in from + 1..to { inputs[at].action is :press(_) })
+    and every at in from + 1..to {
+      if inputs[at].action is :press(key) { not stays_down(inputs, key, at, to) }
+    }
+}
+
+// Whether the input at `press` began a deliberate hold. Its key was still down when the caller said
+// that the tap time had passed, or it was let go after every key that was pressed under it.
+pub spec fn is_held(inputs: [Input], press: Int, tap_time: Duration) -> Bool {
+  0 <= press < inputs.size
+    and inputs[press].action is :press(key)
+    and any end in press + 1..inputs.size {
+      stays_down(inputs, key, press, end)
+        and (inputs[end].time - inputs[press].time >= tap_time
+          or (inputs[end].action.lifts(key) and has_whole_strokes(inputs, press, end)))
+    }
+}
+
+// Whether the key that was pressed at `first` came up at `up`, within the tap time, while the one
+// that was pressed at `second` was still down.
+pub spec fn is_roll(inputs: [Input], first: Int, second: Int, up: Int, tap_time: Duration) -> Bool {
+  0 <= first < second < up < inputs.size
+    and inputs[first].action is :press(key)
+    and inputs[second].action is :press(next)
+    and inputs[up].action.lifts(key)
+    and stays_down(inputs, key, first, up)
+    and stays_down(inputs, next, second, up)
+    and every at in first..=up { inputs[at].time - inputs[first].time < tap_time }
+}
+
+// **Rolls are typing,** whatever else is pressed before, among or after their keys.
+pub proof fn a_roll_is_not_held(
+  inputs: [Input],
+  first: Int,
+  second: Int,
+  up: Int,
+  tap_time: Duration,
+) {
+  claim if is_roll(inputs, first, second, up, tap_time) { not is_held(inputs, first, tap_time) }
+}
+
+pub proof fn a_hold_is_final(inputs: [Input], next: Input, press: Int, tap_time: Duration) {
+  claim if is_held(inputs, press, tap_time) { is_held(inputs + [next], press, tap_time) }
+}
+
+pub proof fn a_deliberate_stroke_is_held(
+  inputs: [Input],
+  strokes: [Stroke],
+  tap_time: Duration,
+  now: Moment,
+) {
+  require are_latest(inputs, strokes) and not strokes.is_empty()
+  require not inputs.is_empty() and inputs[inputs.size - 1].time == now and tap_time > 0s
+  require gesture.is_deliberate(strokes, tap_time, now)
+
+  claim is_held(inputs, strokes[0].press.order, tap_time)
+}
