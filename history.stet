@@ -1,11 +1,17 @@
 // What the caller has told a resolver, for claims to talk about. None of this is kept at run time.
 
 import ./gesture { Stamp, Stroke }
-import ./keys { KeyCode }
+import ./keymap { Effect, Keymap }
+import ./keys { KeyCode, is_modifier }
 
 // `tick` only says what time it is.
 pub type Action = tick | press(KeyCode) | release(KeyCode) | release_all
 pub data Input { action: Action, time: Moment }
+
+// A call that brings a key event looks at the time both before and after it.
+pub spec fn between_ticks(action: Action, time: Moment) -> [Input] {
+  [Input { action: :tick, time }, Input { action, time }, Input { action: :tick, time }]
+}
 
 pub spec fn Action.lifts(self, key: KeyCode) -> Bool {
   self == :release(key) or self == :release_all
@@ -79,6 +85,34 @@ pub spec fn is_roll(inputs: [Input], first: Int, second: Int, up: Int, tap_time:
     and every at in first..=up { inputs[at].time - inputs[first].time < tap_time }
 }
 
+// Whether the input at `press` is a press whose key is still down when the one at `at` comes.
+pub spec fn is_down_at(inputs: [Input], press: Int, at: Int) -> Bool {
+  0 <= press < at <= inputs.size
+    and inputs[press].action is :press(key)
+    and stays_down(inputs, key, press, at)
+}
+
+// Whether the press at `press` may have this effect: as its own key, or by a binding whose layer an
+// earlier key is holding. A binding that's held needs a deliberate hold. So does any other that's a
+// modifier, unless the keymap makes that one key a plain modifier, like a real Shift.
+pub spec fn may_mean(keymap: Keymap, inputs: [Input], press: Int, effect: Effect) -> Bool {
+  decreases press
+
+  if not 0 <= press < inputs.size { return false }
+  :press(key) = inputs[press].action else return false
+  effect == :key(key) or any binding in keymap.bindings {
+    binding.effect == effect
+      and binding.keys.has(key)
+      and (is_held(inputs, press, keymap.timing.tap_time)
+        or (binding.trigger == :pressed
+          and (binding.keys.size == 1 or not (effect is :key(sent) and is_modifier(sent)))))
+      and (binding.layer == 0 or any earlier in 0..press {
+        is_down_at(inputs, earlier, press)
+          and may_mean(keymap, inputs, earlier, :layer(binding.layer))
+      })
+  }
+}
+
 // **Rolls are typing,** whatever else is pressed before, among or after their keys.
 pub proof fn a_roll_is_not_held(
   inputs: [Input],
@@ -92,6 +126,32 @@ pub proof fn a_roll_is_not_held(
 
 pub proof fn a_hold_is_final(inputs: [Input], next: Input, press: Int, tap_time: Duration) {
   claim if is_held(inputs, press, tap_time) { is_held(inputs + [next], press, tap_time) }
+}
+
+pub proof fn a_meaning_is_final(
+  keymap: Keymap,
+  inputs: [Input],
+  next: Input,
+  press: Int,
+  effect: Effect,
+) {
+  about may_mean(keymap, inputs + [next], press, effect)
+  claim if may_mean(keymap, inputs, press, effect) {
+    may_mean(keymap, inputs + [next], press, effect)
+  }
+
+  decreases press
+
+  a_hold_is_final(inputs, next, press, keymap.timing.tap_time)
+  prove every earlier in 0..press {
+    every layer: u8 {
+      if may_mean(keymap, inputs, earlier, :layer(layer)) {
+        may_mean(keymap, inputs + [next], earlier, :layer(layer))
+      }
+    }
+  } by {
+    a_meaning_is_final(keymap, inputs, next, earlier, :layer(layer))
+  }
 }
 
 pub proof fn a_deliberate_stroke_is_held(

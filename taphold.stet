@@ -7,7 +7,7 @@ pub module
 must only panic explicitly
 
 import ./gesture { Stamp, Stroke }
-import ./history { Action, Input, are_latest }
+import ./history { Action, Input, are_latest, between_ticks, is_down_at, may_mean }
 import ./keymap { Keymap }
 import ./keys
 import ./virtual_keyboard { VirtualKeyboard, is_down_after, letters }
@@ -33,7 +33,14 @@ pub data Output {
 
 // A key or a chord whose meaning has been decided. It remembers that meaning, so that its release
 // undoes the same thing whatever the layout is by then. A chord ends when any of its keys comes up.
-type Active { keys: List<KeyCode>, effect: Effect, release: Stamp? }
+type Active {
+  keys: List<KeyCode>,
+  effect: Effect,
+  release: Stamp?,
+
+  // The input that pressed its first key.
+  press: ProofOnly<Size>,
+}
 
 // The state of one typist's keyboard.
 pub type Resolver {
@@ -70,6 +77,22 @@ pub type Resolver {
   claim every method { identical(@keymap, old @keymap) }
   // **Rolls are typing.** Decisions are made from the real times and order of the keys.
   claim @input_count == @inputs.size and are_latest(@inputs, @waiting)
+  // Whatever is active is what a real press may mean, and knows if that key has come up.
+  claim every active in @active {
+    may_mean(@keymap, @inputs, active.press, active.effect)
+      and active.press < @first_undecided()
+      and @inputs[active.press].action == :press(active.keys[0])
+      and is_down_at(
+        @inputs,
+        active.press,
+        if active.release is some(up) { up.order } else { @inputs.size },
+      )
+  }
+
+// The input that pressed the oldest key that's held back, or else the next input to come.
+spec fn Resolver.first_undecided(self) -> Int {
+  if @waiting.is_empty() { @inputs.size } else { @waiting[0].press.order }
+}
 
 spec fn letters_meant(decisions: [Active]) -> [KeyCode] {
   decisions.flat_map(decision => if decision.effect is :key(key) and not keys.is_modifier(key) {
@@ -150,12 +173,11 @@ export fn Resolver.push(edit self, key: KeyCode, motion: Motion, time: Moment) -
     Action.tick
   }
 
-  claim @inputs == old @inputs + [Input { action: :tick, time }, Input { action, time }]
+  claim @inputs == old @inputs + between_ticks(action, time)
 
   // **No endless wait.**
   claim @is_timely(result.deadline, time)
 
-  @record_tick(time)
   _ = @settle(time)  // The caller may have missed a deadline.
 
   match motion {
@@ -164,7 +186,7 @@ export fn Resolver.push(edit self, key: KeyCode, motion: Motion, time: Moment) -
     :release => @record_release(key, time)
   }
 
-  @respond(time)
+  @advance(time)
 }
 
 // Makes the decisions that are due by `now`. Push every earlier event first. It's safe to call this
@@ -184,8 +206,8 @@ export fn Resolver.advance(edit self, now: Moment) -> Output {
   // **No endless wait.**
   claim @is_timely(result.deadline, now)
 
-  @record_tick(now)
-  @respond(now)
+  deadline = @settle(now)
+  Output { events: @keyboard.take_events(), deadline }
 }
 
 // Lets go of every real key at once. Call this before you exit, and when a keyboard is unplugged
@@ -201,17 +223,15 @@ export fn Resolver.release_all(edit self, now: Moment) -> Output {
   claim identical(@keymap, old @keymap)
 
   // **Rolls are typing.**
-  claim @inputs
-    == old @inputs + [Input { action: :tick, time: now }, Input { action: :release_all, time: now }]
+  claim @inputs == old @inputs + between_ticks(:release_all, now)
 
   // **No endless wait.**
   claim @is_timely(result.deadline, now)
 
-  @record_tick(now)
   _ = @settle(now)  // The caller may have missed a deadline.
 
   @record_release_all(now)
-  @respond(now)
+  @advance(now)
 }
 
 fn Resolver.record_tick(edit self, time: Moment) {
@@ -243,6 +263,8 @@ fn Resolver.record_release(edit self, key: KeyCode, time: Moment) {
 
 // The releases share a stamp, so no key seems to be held around another that was still down.
 fn Resolver.record_release_all(edit self, time: Moment) {
+  claim @real_down.is_empty()
+
   stamp = Stamp { order: @input_count, time }
   for edit stroke in @waiting {
     if stroke.release is none { stroke.release = stamp }
@@ -257,27 +279,25 @@ fn Resolver.record_release_all(edit self, time: Moment) {
   @input_count += 1
 }
 
-fn Resolver.respond(edit self, now: Moment) -> Output {
-  claim @keyboard.sent == old @keyboard.sent + result.events and @has_no_stuck_keys()
-  claim identical(@real_down, old @real_down) and @inputs == old @inputs
-  claim @presses() == old @presses() and @has_typed_in_order()
-  claim @is_timely(result.deadline, now)
-
-  deadline = @settle(now)
-  Output { events: @keyboard.take_events(), deadline }
-}
-
 // Acts on the waiting strokes until one is ambiguous, and returns when to look at that one again.
 fn Resolver.settle(edit self, now: Moment) -> Moment? {
   claim terminates
   claim identical(@real_down, old @real_down) and @keyboard.sent == old @keyboard.sent
   claim if @real_down.is_empty() { @waiting.is_empty() and @active.is_empty() }
   claim @is_timely(result, now)
-  claim @presses() == old @presses() and @inputs == old @inputs
+  claim @presses() == old @presses()
+  claim @inputs == old @inputs + [Input { action: :tick, time: now }]
 
+  @record_tick(now)
   loop {
     @end_finished()
     if @waiting.is_empty() { return none }
+
+    prove if gesture.is_deliberate(@waiting, @keymap.timing.tap_time, now) {
+      history.is_held(@inputs, @waiting[0].press.order, @keymap.timing.tap_time)
+    } by {
+      history.a_deliberate_stroke_is_held(@inputs, @waiting, @keymap.timing.tap_time, now)
+    }
 
     match gesture.decide(@keymap, @held_layers(), @waiting, now) {
       :bound(index) => @start(@keymap.bindings[index].keys.size, @keymap.bindings[index].effect)
@@ -295,12 +315,19 @@ fn Resolver.held_layers(self) -> List<Layer> {
 fn Resolver.start(edit self, count: Size, effect: Effect) {
   require 1 <= count <= @waiting.size
   proved require @keymap.allows(@waiting[..count].map(stroke => stroke.key), effect)
+  proved require may_mean(@keymap, @inputs, @waiting[0].press.order, effect)
 
   claim @presses() == old @presses()
 
   strokes = @waiting[..count]
   release = strokes.filter_map(stroke => stroke.release).min_by(stamp => stamp.order)
-  active = Active { keys: strokes.map(stroke => stroke.key), effect, release }
+  active = Active {
+    keys: strokes.map(stroke => stroke.key),
+    effect,
+    release,
+    press: proof_only(strokes[0].press.order),
+  }
+
   @decided = proof_only(@decided + [active])
   @active.push(active)
   @waiting.remove_range(0, count)
