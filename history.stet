@@ -2,7 +2,8 @@
 
 import ./gesture { Stamp, Stroke }
 import ./keymap { Effect, Keymap }
-import ./keys { KeyCode, is_modifier }
+import ./keys { KeyCode, KeyEvent, is_modifier }
+import ./virtual_keyboard { is_down_after }
 
 // `tick` only says what time it is.
 pub type Action = tick | press(KeyCode) | release(KeyCode) | release_all
@@ -113,6 +114,40 @@ pub spec fn may_mean(keymap: Keymap, inputs: [Input], press: Int, effect: Effect
   }
 }
 
+// Whether the press at `press` may type `key` after these events. Each modifier that they leave
+// down has to be what an earlier key may mean, which was still down when this one was pressed.
+pub spec fn may_type(
+  keymap: Keymap,
+  inputs: [Input],
+  press: Int,
+  events: [KeyEvent],
+  key: KeyCode,
+) -> Bool {
+  opaque
+  may_mean(keymap, inputs, press, :key(key)) and every modifier: KeyCode {
+    if is_modifier(modifier) and is_down_after(events, modifier) == true {
+      any earlier in 0..press {
+        is_down_at(inputs, earlier, press) and may_mean(keymap, inputs, earlier, :key(modifier))
+      }
+    }
+  }
+}
+
+// Whether each press among the events is one that its cause may type. `causes` leads from an index
+// into the events to one into the inputs.
+pub spec fn is_explained(
+  keymap: Keymap,
+  inputs: [Input],
+  events: [KeyEvent],
+  causes: [Size],
+) -> Bool {
+  causes.size <= events.size and every at, event in events {
+    if event.motion == :press {
+      causes.get(at) is some(press) and may_type(keymap, inputs, press, events[..at], event.key)
+    }
+  }
+}
+
 // **Rolls are typing,** whatever else is pressed before, among or after their keys.
 pub proof fn a_roll_is_not_held(
   inputs: [Input],
@@ -151,6 +186,42 @@ pub proof fn a_meaning_is_final(
     }
   } by {
     a_meaning_is_final(keymap, inputs, next, earlier, :layer(layer))
+  }
+}
+
+pub proof fn a_keypress_is_final(
+  keymap: Keymap,
+  inputs: [Input],
+  next: Input,
+  press: Int,
+  events: [KeyEvent],
+  key: KeyCode,
+) {
+  claim if may_type(keymap, inputs, press, events, key) {
+    may_type(keymap, inputs + [next], press, events, key)
+  }
+}
+
+pub proof fn an_explanation_is_final(
+  keymap: Keymap,
+  inputs: [Input],
+  next: Input,
+  events: [KeyEvent],
+  causes: [Size],
+) {
+  about is_explained(keymap, inputs + [next], events, causes)
+  claim if is_explained(keymap, inputs, events, causes) {
+    is_explained(keymap, inputs + [next], events, causes)
+  }
+
+  prove every at, event in events {
+    if causes.get(at) is some(press) and may_type(keymap, inputs, press, events[..at], event.key) {
+      may_type(keymap, inputs + [next], press, events[..at], event.key)
+    }
+  } by {
+    if causes.get(at) is some(press) {
+      a_keypress_is_final(keymap, inputs, next, press, events[..at], event.key)
+    }
   }
 }
 

@@ -7,7 +7,9 @@ pub module
 must only panic explicitly
 
 import ./gesture { Stamp, Stroke }
-import ./history { Action, Input, are_latest, between_ticks, is_down_at, may_mean }
+import ./history {
+  Action, Input, are_latest, between_ticks, is_down_at, is_explained, may_mean, may_type,
+}
 import ./keymap { Keymap }
 import ./keys
 import ./virtual_keyboard { VirtualKeyboard, is_down_after, letters }
@@ -58,6 +60,9 @@ pub type Resolver {
 
   // All that the caller has said, oldest first. A stamp's order is an index into this.
   inputs: ProofOnly<List<Input>> = proof_only([]),
+
+  // For each press that was ever sent, by its index among the events, the input that it stands for.
+  causes: ProofOnly<List<Size>> = proof_only([]),
 }
   // **No stuck keys.** A virtual key is down only for something that's active, and whatever hasn't
   // been released is still down on the real keyboard.
@@ -88,6 +93,8 @@ pub type Resolver {
         if active.release is some(up) { up.order } else { @inputs.size },
       )
   }
+  claim is_explained(@keymap, @inputs, @keyboard.events(), @causes)
+  claim every cause in @causes { cause < @first_undecided() }
 
 // The input that pressed the oldest key that's held back, or else the next input to come.
 spec fn Resolver.first_undecided(self) -> Int {
@@ -118,6 +125,22 @@ spec fn Resolver.has_no_stuck_keys(self) -> Bool {
   every key: KeyCode {
     is_down_after(@keyboard.sent, key) is some(is_down) and not (is_down and @real_down.is_empty())
   }
+}
+
+// Every press that was ever returned is one that its real press may type, modifiers and all. By
+// `a_roll_is_not_held`, a key that was rolled is only a modifier if it's a plain one.
+spec fn Resolver.has_only_meant_modifiers(self) -> Bool {
+  is_explained(@keymap, @inputs, @keyboard.sent, @causes)
+}
+
+// What has been sent since `before` stands for presses that were held back then or came later, and
+// for none that's held back now. So an old hold can't excuse a new modifier.
+spec fn Resolver.follows(self, before: Resolver) -> Bool {
+  before.causes.is_prefix_of(@causes)
+    and before.first_undecided() <= @first_undecided()
+    and every at in before.causes.size..@causes.size {
+      before.first_undecided() <= @causes[at] < @first_undecided()
+    }
 }
 
 // There's a deadline exactly when a stroke is held back, and it's in the future, unless the clock
@@ -174,6 +197,7 @@ export fn Resolver.push(edit self, key: KeyCode, motion: Motion, time: Moment) -
   }
 
   claim @inputs == old @inputs + between_ticks(action, time)
+  claim @has_only_meant_modifiers() and @follows(old self)
 
   // **No endless wait.**
   claim @is_timely(result.deadline, time)
@@ -202,6 +226,7 @@ export fn Resolver.advance(edit self, now: Moment) -> Output {
 
   // **Rolls are typing.**
   claim @inputs == old @inputs + [Input { action: :tick, time: now }]
+  claim @has_only_meant_modifiers() and @follows(old self)
 
   // **No endless wait.**
   claim @is_timely(result.deadline, now)
@@ -224,6 +249,7 @@ export fn Resolver.release_all(edit self, now: Moment) -> Output {
 
   // **Rolls are typing.**
   claim @inputs == old @inputs + between_ticks(:release_all, now)
+  claim @has_only_meant_modifiers() and @follows(old self)
 
   // **No endless wait.**
   claim @is_timely(result.deadline, now)
@@ -287,9 +313,13 @@ fn Resolver.settle(edit self, now: Moment) -> Moment? {
   claim @is_timely(result, now)
   claim @presses() == old @presses()
   claim @inputs == old @inputs + [Input { action: :tick, time: now }]
+  claim @follows(old self)
 
   @record_tick(now)
   loop {
+    decreases @waiting.size
+    invariant @follows(old self)
+
     @end_finished()
     if @waiting.is_empty() { return none }
 
@@ -316,8 +346,14 @@ fn Resolver.start(edit self, count: Size, effect: Effect) {
   require 1 <= count <= @waiting.size
   proved require @keymap.allows(@waiting[..count].map(stroke => stroke.key), effect)
   proved require may_mean(@keymap, @inputs, @waiting[0].press.order, effect)
+  proved require every active in @active { not active.is_finished(@waiting) }
 
-  claim @presses() == old @presses()
+  claim @presses() == old @presses() and @waiting == (old @waiting)[count..]
+  claim @follows(old self)
+
+  spec press = @waiting[0].press.order
+  spec before = @keyboard.events()
+  prove if effect is :key(key) { may_type(@keymap, @inputs, press, before, key) }
 
   strokes = @waiting[..count]
   release = strokes.filter_map(stroke => stroke.release).min_by(stamp => stamp.order)
@@ -325,13 +361,14 @@ fn Resolver.start(edit self, count: Size, effect: Effect) {
     keys: strokes.map(stroke => stroke.key),
     effect,
     release,
-    press: proof_only(strokes[0].press.order),
+    press: proof_only(press),
   }
 
   @decided = proof_only(@decided + [active])
   @active.push(active)
   @waiting.remove_range(0, count)
   if effect is :key(key) { @keyboard.press(key) }
+  @causes = proof_only(@causes + range_list(@causes.size, @keyboard.events().size).map(_ => press))
 }
 
 // The newest ends first, so that a letter comes up before its modifier.

@@ -26,7 +26,8 @@ pub type VirtualKeyboard {
 }
   claim every key: KeyCode { is_down_after(@sent + @outbox, key) == @down.has(key) }
 
-pub spec fn VirtualKeyboard.typed(self) -> [KeyCode] { letters(@sent + @outbox) }
+pub spec fn VirtualKeyboard.events(self) -> [KeyEvent] { @sent + @outbox }
+pub spec fn VirtualKeyboard.typed(self) -> [KeyCode] { letters(@events()) }
 
 pub fn VirtualKeyboard.new() -> VirtualKeyboard { VirtualKeyboard {} }
 
