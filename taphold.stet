@@ -3,6 +3,8 @@
 
 pub module
 
+part proofs/rolls
+
 // A panic would abort the daemon, and take the keyboard with it.
 must only panic explicitly
 

@@ -1,0 +1,55 @@
+// The roll rule in the specification's own words. It's proved from the exports' claims, which shows
+// that they say enough.
+
+part of taphold
+
+// Whether a key is a modifier without being held, by itself or in some layer of the keymap.
+spec fn Resolver.is_plain_modifier(self, key: KeyCode) -> Bool {
+  keys.is_modifier(key) or any binding in @keymap.bindings {
+    binding.keys == [key]
+      and binding.trigger == :pressed
+      and binding.effect is :key(sent)
+      and keys.is_modifier(sent)
+  }
+}
+
+// **Two keys rolled in order within the tap time never become a modifier combination,** whatever
+// the keymap is and whatever was typed before my hands came off the keyboard.
+fn Resolver.roll(edit self, first: KeyCode, second: KeyCode, times: [Moment; 4]) -> List<KeyEvent> {
+  proved require @real_down.is_empty() and @waiting.is_empty() and @keyboard.outbox.is_empty()
+  proved require first != second
+    and not @is_plain_modifier(first)
+    and not @is_plain_modifier(second)
+  proved require times[0] <= times[1] <= times[2] <= times[3]
+  proved require times[2] - times[0] < @keymap.timing.tap_time
+  proved require times[3] - times[1] < @keymap.timing.tap_time
+
+  claim every event in result { not (event.motion == :press and keys.is_modifier(event.key)) }
+
+  spec start = @inputs.size
+  spec before = self
+  var events = @push(first, :press, times[0]).events
+  events.extend(@push(second, :press, times[1]).events)
+  events.extend(@push(first, :release, times[2]).events)
+  events.extend(@push(second, :release, times[3]).events)
+
+  spec tap_time = @keymap.timing.tap_time
+  prove @inputs.size == start + 12
+  prove every at in start..@inputs.size {
+    if @inputs[at].action is :press(_) { at == start + 1 or at == start + 4 }
+  }
+
+  prove history.is_roll(@inputs, start + 1, start + 4, start + 7, tap_time)
+  proof history.a_roll_is_not_held(@inputs, start + 1, start + 4, start + 7, tap_time)
+  prove not history.is_held(@inputs, start + 4, tap_time)
+  prove every press in start..@inputs.size {
+    every key: KeyCode {
+      if keys.is_modifier(key) { not may_mean(@keymap, @inputs, press, :key(key)) }
+    }
+  }
+
+  prove @follows(before)
+  prove @keyboard.sent == before.keyboard.sent + events
+  prove every at, event in events { @keyboard.sent[before.keyboard.sent.size + at] == event }
+  events
+}
