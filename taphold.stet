@@ -129,6 +129,19 @@ spec fn Resolver.has_no_stuck_keys(self) -> Bool {
   }
 }
 
+// No event has been kept back, and a virtual key is down only while a real key that may mean it is.
+// But a modifier may outlast that key while a press is held back.
+spec fn Resolver.has_released_promptly(self) -> Bool {
+  @keyboard.outbox.is_empty() and every key: KeyCode {
+    if is_down_after(@keyboard.sent, key) == true
+        and (@waiting.is_empty() or not keys.is_modifier(key)) {
+      any press in 0..@inputs.size {
+        is_down_at(@inputs, press, @inputs.size) and may_mean(@keymap, @inputs, press, :key(key))
+      }
+    }
+  }
+}
+
 // Every press that was ever returned is one that its real press may type, modifiers and all. By
 // `a_roll_is_not_held`, a key that was rolled is only a modifier if it's a plain one.
 spec fn Resolver.has_only_meant_modifiers(self) -> Bool {
@@ -146,10 +159,10 @@ spec fn Resolver.follows(self, before: Resolver) -> Bool {
 }
 
 // There's a deadline exactly when a stroke is held back, and it's in the future, unless the clock
-// has reached the end of its range.
+// has reached the end of its range. Nothing is held back once every real key is up.
 spec fn Resolver.is_timely(self, deadline: Moment?, now: Moment) -> Bool {
   if deadline is some(time) {
-    time >= now + 1us and not @waiting.is_empty()
+    time >= now + 1us and not @waiting.is_empty() and not @real_down.is_empty()
   } else {
     @waiting.is_empty()
   }
@@ -178,6 +191,7 @@ export fn describe(problem: BadKeymap) -> Text { "{problem}" }
 export fn Resolver.push(edit self, key: KeyCode, motion: Motion, time: Moment) -> Output {
   // **No stuck keys.**
   claim @keyboard.sent == old @keyboard.sent + result.events and @has_no_stuck_keys()
+  claim @has_released_promptly()
   claim every other: KeyCode {
     @real_down.has(other)
       == if other == key { motion == :press } else { (old @real_down).has(other) }
@@ -220,6 +234,7 @@ export fn Resolver.push(edit self, key: KeyCode, motion: Motion, time: Moment) -
 export fn Resolver.advance(edit self, now: Moment) -> Output {
   // **No stuck keys.**
   claim @keyboard.sent == old @keyboard.sent + result.events and @has_no_stuck_keys()
+  claim @has_released_promptly()
   claim identical(@real_down, old @real_down)
 
   // **Order.**
@@ -242,6 +257,7 @@ export fn Resolver.advance(edit self, now: Moment) -> Output {
 export fn Resolver.release_all(edit self, now: Moment) -> Output {
   // **No stuck keys.**
   claim @keyboard.sent == old @keyboard.sent + result.events and @has_no_stuck_keys()
+  claim @has_released_promptly()
   claim @real_down.is_empty()
   claim terminates
 
@@ -312,6 +328,7 @@ fn Resolver.settle(edit self, now: Moment) -> Moment? {
   claim terminates
   claim identical(@real_down, old @real_down) and @keyboard.sent == old @keyboard.sent
   claim if @real_down.is_empty() { @waiting.is_empty() and @active.is_empty() }
+  claim every active in @active { not active.is_finished(@waiting) }
   claim @is_timely(result, now)
   claim @presses() == old @presses()
   claim @inputs == old @inputs + [Input { action: :tick, time: now }]
