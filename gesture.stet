@@ -43,6 +43,23 @@ pub spec fn is_deliberate(strokes: [Stroke], tap_time: Duration, now: Moment) ->
   }
 }
 
+// A binding's verdict on the first stroke, which is no unless it has that key and its layer is on.
+spec fn verdict_of(
+  keymap: Keymap,
+  index: Int,
+  layers: [Layer],
+  strokes: [Stroke],
+  now: Moment,
+) -> Verdict {
+  binding = keymap.bindings.get(index) else return :no
+  first = strokes.first() else return :no
+  if not binding.keys.has(first.key) or not (binding.layer == 0 or layers.has(binding.layer)) {
+    return :no
+  }
+
+  judge(binding, keymap.timing, strokes, now)
+}
+
 // Decides what the first stroke means. A binding only gets its turn once all those that take
 // precedence have been ruled out.
 pub fn decide(keymap: Keymap, layers: [Layer], strokes: [Stroke], now: Moment) -> Decision {
@@ -83,7 +100,25 @@ pub fn decide(keymap: Keymap, layers: [Layer], strokes: [Stroke], now: Moment) -
   // Nothing is ambiguous once every key is up.
   claim if result is :wait_until(_) { strokes.any(stroke => stroke.release is none) }
 
+  // The first binding that isn't ruled out gives the answer.
+  claim if result is :unbound {
+    every index in 0..keymap.bindings.size {
+      verdict_of(keymap, index, layers, strokes, now) == :no
+    }
+  } else {
+    any index in 0..keymap.bindings.size {
+      (every earlier in 0..index { verdict_of(keymap, earlier, layers, strokes, now) == :no })
+        and match verdict_of(keymap, index, layers, strokes, now) {
+          :yes => result is :bound(chosen) and chosen == index
+          :unknown_until(deadline) => result == :wait_until(deadline)
+          :no => false
+        }
+    }
+  }
+
   for index, binding in keymap.bindings {
+    invariant every earlier in 0..index { verdict_of(keymap, earlier, layers, strokes, now) == :no }
+
     if not binding.keys.has(strokes[0].key) { continue }
     if binding.layer != 0 and not layers.has(binding.layer) { continue }
 
@@ -95,6 +130,29 @@ pub fn decide(keymap: Keymap, layers: [Layer], strokes: [Stroke], now: Moment) -
   }
 
   :unbound
+}
+
+// **A late timer changes nothing.** Looking again gives the same answer, except that a wait is over
+// at its deadline. So waking early can't hurry a decision, and waking late can't change one.
+pub proof fn time_only_ends_waits(
+  keymap: Keymap,
+  layers: [Layer],
+  strokes: [Stroke],
+  now: Moment,
+  later: Moment,
+) {
+  require not strokes.is_empty() and now <= later
+
+  spec answer = decide(keymap, layers, strokes, now)
+  claim (answer is :wait_until(deadline) and deadline <= later)
+    or decide(keymap, layers, strokes, later) == answer
+
+  prove every index in 0..keymap.bindings.size {
+    (verdict_of(keymap, index, layers, strokes, now) is :unknown_until(deadline)
+        and deadline <= later)
+      or verdict_of(keymap, index, layers, strokes, later)
+        == verdict_of(keymap, index, layers, strokes, now)
+  }
 }
 
 fn judge(binding: Binding, timing: Timing, strokes: [Stroke], now: Moment) -> Verdict {
