@@ -57,6 +57,16 @@ pub type Keymap {
   claim @timing.tap_time > 0s and @timing.chord_time > 0s
   claim every binding in @bindings { not binding.keys.is_empty() }
   claim every binding in @bindings { not turns_roll_into_modifier(binding) }
+  claim every i in 0..@bindings.size {
+    every j in i + 1..@bindings.size { not outranks(@bindings[j], @bindings[i]) }
+  }
+
+// The binding with most keys wins, then the one in the highest layer, and then held over pressed.
+spec fn outranks(a: Binding, b: Binding) -> Bool {
+  if a.keys.size != b.keys.size { return a.keys.size > b.keys.size }
+  if a.layer != b.layer { return a.layer > b.layer }
+  a.trigger == :held and b.trigger == :pressed
+}
 
 // Whether these keys can have this effect: one key as itself, or as some binding says.
 pub spec fn Keymap.allows(self, pressed: [KeyCode], effect: Effect) -> Bool {

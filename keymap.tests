@@ -5,6 +5,10 @@ test "both times have to be positive" {
   expect Keymap.new([], Timing { ..timing, chord_time: each(0s, -1ms) }) fails :bad_timing
 }
 
+test "any positive times will do" {
+  expect Keymap.new([], Timing { tap_time: each(1us, 24h), chord_time: each(1us, 24h) }) succeeds
+}
+
 test "a key can't be bound twice the same way in one layer" {
   binding = Binding { keys: [30], effect: :key(1) }
   expect Keymap.new([binding, Binding { ..binding, effect: :key(2) }], timing) fails :duplicate(1)
@@ -23,4 +27,60 @@ test "a chord has to be held to be a modifier" {
   chord = Binding { keys: [30, 31], effect: :key(each(29, 42, 54, 56, 58, 97, 100, 125, 126)) }
   expect Keymap.new([chord], timing) fails :chord_needs_hold(0)
   expect Keymap.new([Binding { ..chord, trigger: :held }], timing) succeeds
+}
+
+test "just the nine modifiers are refused as a pressed chord" {
+  refused = List
+    .filled_by(65536, code => KeyCode(code))
+    .filter(key => { is_refused([Binding { keys: [30, 31], effect: :key(key) }]) })
+
+  expect refused == [29, 42, 54, 56, 58, 97, 100, 125, 126]
+}
+
+fn is_refused(bindings: [Binding]) -> Bool {
+  _ = Keymap.new(bindings, timing) catch _ { return true }
+  false
+}
+
+test "a pair of bindings is refused only for the reasons in NOTES.md" {
+  key_lists: List<List<KeyCode>> = [[], [1], [2], [1, 1], [1, 2], [2, 1], [1, 2, 3, 4, 5]]
+  var all = List<Binding>()
+  for keys in key_lists {
+    for layer in [u8(0), 1, 255] {
+      for effect in [Effect.key(30), :key(29), :layer(29)] {
+        for trigger in Trigger.all { all.push(Binding { layer, keys, trigger, effect }) }
+      }
+    }
+  }
+
+  for a in all {
+    for b in all {
+      has_bad_one = [a, b].any(each => {
+        each.keys.is_empty()
+          or each.keys == [1, 1]
+          or (each.keys.size > 1 and each.trigger == :pressed and each.effect == :key(29))
+      })
+
+      has_same_keys = a.keys.all(key => b.keys.has(key)) and b.keys.all(key => a.keys.has(key))
+      is_duplicate = has_same_keys and a.layer == b.layer and a.trigger == b.trigger
+      expect is_refused([a, b]) == (has_bad_one or is_duplicate)
+    }
+  }
+}
+
+test "each refusal says what's wrong, and where" {
+  problems: List<BadKeymap> = [
+    :bad_timing,
+    :no_keys(1),
+    :repeated_key(2),
+    :duplicate(3),
+    :chord_needs_hold(4),
+  ]
+  expect problems.map(problem => "{problem}") == [
+    "a time in the timing isn't positive",
+    "binding 1 has no keys",
+    "binding 2 has a key twice",
+    "binding 3 has the same layer, keys and trigger as an earlier one",
+    "binding 4 makes a chord a modifier, so it has to be held",
+  ]
 }
