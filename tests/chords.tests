@@ -8,6 +8,7 @@ const keymap: List<Binding> = [
   Binding { keys: [code("d"), code("f")], trigger: :held, effect: :key(code("ctrl")) },
   Binding { keys: [code("s"), code("space")], effect: :layer(1) },
   Binding { layer: 1, keys: [code("j"), code("k")], effect: :key(code("down")) },
+  Binding { layer: 1, keys: [code("h")], effect: :key(code("left")) },
 ]
 
 test "keys that go down together and stay down are a chord, in either order" {
@@ -74,4 +75,17 @@ test "a press with an earlier time than the last doesn't turn a roll into a held
 
 test "a chord can hold a layer, and a layer can have chords" {
   expect play(keymap, "+s +space @50 +j +k @99 -s @150 -j") == "@90 +down @150 -down"
+}
+
+test "a chord that had to wait still ends at its first release" {
+  expect play(keymap, "+j +s +space @50 +h -h -space +h -s -h @300")
+    == "@200 +shift +left -left +h -h"
+}
+
+test "a chord's letter comes up at once, even while a later key is ambiguous" {
+  expect play(keymap, "+j +k @50 +d @60 -k @99") == "@40 +esc @60 -esc @90 +d"
+}
+
+test "a chord that stayed down long enough isn't held back again if time goes backward" {
+  expect play(keymap, "@500 +j @0 +d +f @300 -f @10 +a -j") == "@10 +j -j +ctrl -ctrl +a"
 }

@@ -6,6 +6,7 @@ const keymap: List<Binding> = [
   Binding { keys: [code("alt")], effect: :layer(2) },
   Binding { keys: [code("esc")], effect: :layer(1) },
   Binding { keys: [code("s")], effect: :key(code("a")) },
+  Binding { keys: [code("d")], effect: :layer(0) },
   Binding { layer: 1, keys: [code("h")], effect: :key(code("left")) },
   Binding { layer: 2, keys: [code("h")], effect: :key(code("home")) },
 ]
@@ -34,4 +35,8 @@ test "the highest layer wins, and what it leaves out falls through" {
 test "a release matches its press after the layout changes" {
   expect play(keymap, "+caps +h -caps -h") == "+left -left"
   expect play(keymap, "+h +caps -h -caps") == "+h -h"
+}
+
+test "a key that's bound to layer 0 does nothing" {
+  expect play(keymap, "+d +h -h -d +caps +d +h -h") == "+h -h +left -left"
 }

@@ -3,16 +3,16 @@
 import random
 import taphold { Binding, Effect, KeyCode, KeyEvent, Timing }
 import ./sessions {
-  Input, any_effects, gaps, modifiers, pick, presses_in, random_keymap, random_session, run,
-  timings,
+  Input, any_effects, gaps, modifiers, outputs_of, pick, presses_in, random_keymap, random_session,
+  run, timings,
 }
 
-// What an application gets: a key, and the modifiers that were down with it.
+// What an application gets: a key, and the modifiers that were down before it.
 data Keypress { key: KeyCode, modifiers: List<KeyCode> }
 
 // `down` and `up` are indexes into the session.
 data Span { key: KeyCode, down: Int, up: Int }
-data Held { effect: Effect, up: Int }
+data Held { effect: Effect, down: Int, up: Int }
 
 fn spans_of(inputs: [Input]) -> List<Span> {
   presses_in(inputs).map(((down, key)) => {
@@ -41,8 +41,9 @@ fn matches(binding: Binding, timing: Timing, spans: [Span], inputs: [Input]) -> 
     or (not inner.is_empty() and inner.all(span => span.up < up))
 }
 
-fn expected_keypresses(bindings: [Binding], timing: Timing, inputs: [Input]) -> List<Keypress> {
-  var spans = spans_of(inputs), held = List<Held>(), keypresses = List<Keypress>()
+// Returns what each key or chord meant, in the order they were pressed.
+fn meanings(bindings: [Binding], timing: Timing, inputs: [Input]) -> List<Held> {
+  var spans = spans_of(inputs), held = List<Held>()
   while spans.first() is some(first) {
     effects = held.filter(each => each.up > first.down).map(each => each.effect)
     candidates = bindings
@@ -51,18 +52,30 @@ fn expected_keypresses(bindings: [Binding], timing: Timing, inputs: [Input]) -> 
     best = candidates.max_by(each => (each.keys.size, each.layer, each.trigger == :held))
       else Binding { keys: [first.key], effect: :key(first.key) }
 
-    if best.effect is :key(key) and not modifiers.has(key) {
-      keypresses.push(Keypress {
-        key,
-        modifiers: modifiers.filter(each => effects.has(:key(each))),
-      })
-    }
-
-    held.push(Held { effect: best.effect, up: first_up(spans[..best.keys.size]) })
+    held.push(Held { effect: best.effect, down: first.down, up: first_up(spans[..best.keys.size]) })
     spans.remove_range(0, best.keys.size)
   }
 
-  keypresses
+  held
+}
+
+// The virtual keys that are meant to be down just after an input.
+fn down_after(held: [Held], at: Int) -> Set<KeyCode> {
+  var down = Set<KeyCode>()
+  for each in held {
+    if each.effect is :key(key) and each.down <= at < each.up { down.add(key) }
+  }
+
+  down
+}
+
+fn expected_keypresses(held: [Held]) -> List<Keypress> {
+  held.filter_map(each => {
+    :key(key) = each.effect else return none
+    down = down_after(held, each.down - 1)
+    under = modifiers.filter(modifier => down.has(modifier))
+    if under.has(key) { none } else { some(Keypress { key, modifiers: under }) }
+  })
 }
 
 fn keypresses_in(events: [KeyEvent]) -> List<Keypress> {
@@ -70,24 +83,49 @@ fn keypresses_in(events: [KeyEvent]) -> List<Keypress> {
   for event in events {
     if event.motion == :release {
       down.swap_remove(event.key)
-    } else if modifiers.has(event.key) {
-      down.add(event.key)
     } else {
       keypresses.push(Keypress { key: event.key, modifiers: down.keys().sorted() })
+      if modifiers.has(event.key) { down.add(event.key) }
     }
   }
 
   keypresses
 }
 
+data Trial { timing: Timing, bindings: List<Binding>, inputs: List<Input> }
+
+fn random_trial(edit rng: random.Rng) -> Trial {
+  timing = pick(edit rng, timings)
+  steps = gaps(timing)
+  bindings = random_keymap(edit rng, any_effects)
+  inputs = random_session(edit rng, steps[..4 + rng.below(steps.size - 3)])  // Some are all fast.
+  Trial { timing, bindings, inputs }
+}
+
 test "applications get the keys and modifiers that hindsight says" (seed: Int) {
   var rng = random.new(seed)
   for _ in 0..40 {
-    timing = pick(edit rng, timings)
-    steps = gaps(timing)
-    bindings = random_keymap(edit rng, any_effects)
-    inputs = random_session(edit rng, steps[..4 + rng.below(steps.size - 3)])  // Some are fast.
+    Trial { timing, bindings, inputs } = random_trial(edit rng)
     sent = run(bindings, timing, inputs, :punctual)
-    expect keypresses_in(sent) == expected_keypresses(bindings, timing, inputs)
+    expect keypresses_in(sent) == expected_keypresses(meanings(bindings, timing, inputs))
+  }
+}
+
+test "a virtual key is down for as long as hindsight says" (seed: Int) {
+  var rng = random.new(seed)
+  for _ in 0..40 {
+    Trial { timing, bindings, inputs } = random_trial(edit rng)
+    held = meanings(bindings, timing, inputs)
+    var down = Set<KeyCode>()
+    for at, output in outputs_of(bindings, timing, inputs, :punctual) {
+      for event in output.events {
+        if event.motion == :press { down.add(event.key) } else { down.swap_remove(event.key) }
+      }
+
+      // While a press is held back, it's missing, and a modifier may be waiting for it.
+      meant = down_after(held, at)
+      expect down.all(key => meant.has(key) or modifiers.has(key))
+      if output.deadline is none { expect down == meant }
+    }
   }
 }

@@ -7,8 +7,8 @@ import ./typist
 // There are few keys, so that chords, holds and layers often collide.
 pub const letters: List<KeyCode> = [30, 31, 32, 33]
 pub const modifiers: List<KeyCode> = [29, 42]
-const modes: List<Effect> = [:key(29), :key(42), :layer(1), :layer(2)]
-pub const any_effects: List<Effect> = modes + [:key(30), :key(31), :key(1)]
+const modes: List<Effect> = [:key(29), :key(42), :layer(1), :layer(2), :layer(255)]
+pub const any_effects: List<Effect> = modes + [:key(30), :key(31), :key(1), :layer(0)]
 
 // The chord time may be shorter than the tap time, longer or the same.
 pub const timings: List<Timing> = [
@@ -44,11 +44,11 @@ pub fn pick<T: Copy>(edit rng: random.Rng, choices: [T]) -> T { choices[rng.belo
 // A binding that's pressed has one of `pressed_effects`, and there are none if that's empty.
 pub fn random_keymap(edit rng: random.Rng, pressed_effects: [Effect]) -> List<Binding> {
   var bindings = List<Binding>()
-  for _ in 0..rng.below(14) {
+  for _ in 0..rng.below(20) {
     var keys = copy letters
     rng.shuffle(edit keys)
-    keys.truncate(pick(edit rng, [1, 1, 1, 2, 2, 3]))
-    layer = pick(edit rng, [u8(0), 0, 1, 2])
+    keys.truncate(pick(edit rng, [1, 1, 1, 1, 2, 2, 2, 3, 4]))
+    layer = pick(edit rng, [u8(0), 0, 0, 1, 2, 255])
     binding = if pressed_effects.is_empty() or rng.below(2) == 0 {
       Binding { layer, keys, trigger: :held, effect: pick(edit rng, modes) }
     } else {
@@ -88,7 +88,18 @@ pub fn random_session(edit rng: random.Rng, steps: [Duration]) -> List<Input> {
 pub type Timer = punctual | restless | broken
 
 pub fn run(bindings: [Binding], timing: Timing, inputs: [Input], timer: Timer) -> List<KeyEvent> {
+  outputs_of(bindings, timing, inputs, timer).flat_map(output => output.events)
+}
+
+// Returns an output for each input, which starts with any events that the timer caused before it.
+pub fn outputs_of(
+  bindings: [Binding],
+  timing: Timing,
+  inputs: [Input],
+  timer: Timer,
+) -> List<Output> {
   var resolver = Resolver.new(bindings, timing), all = Output { events: [], deadline: none }
+  var outputs = List<Output>()
   for input in inputs {
     while timer == :punctual and all.deadline is some(deadline) and deadline <= input.time {
       collect(edit all, resolver.advance(deadline), deadline)
@@ -105,10 +116,12 @@ pub fn run(bindings: [Binding], timing: Timing, inputs: [Input], timer: Timer) -
     }
 
     collect(edit all, output, input.time)
+    outputs.push(all)
+    all.events.clear()
   }
 
   expect all.deadline is none
-  all.events
+  outputs
 }
 
 fn collect(edit all: Output, output: Output, now: Moment) {
