@@ -85,9 +85,9 @@ static void hold_control(struct child child, int ms) {
   expect_key(child, KEY_LEFTCTRL, DOWN);
 }
 
-static void test_a_signal_releases_keys(struct child child) {
+static void test_a_signal_releases_keys(struct child child, int stop) {
   hold_control(child, 0);
-  assert(kill(child.pid, SIGTERM) == 0);
+  assert(kill(child.pid, stop) == 0);
   expect_key(child, KEY_LEFTCTRL, UP);
   expect_clean_exit(child);
 }
@@ -108,6 +108,8 @@ int main(int argc, char **argv) {
   assert(argc == 2);
   alarm(60);  // A missing event would otherwise hang the test.
   test_a_backlog_is_judged_by_its_own_times(start(argv[1]));
-  test_a_signal_releases_keys(start(argv[1]));
+  test_a_signal_releases_keys(start(argv[1]), SIGHUP);
+  test_a_signal_releases_keys(start(argv[1]), SIGINT);
+  test_a_signal_releases_keys(start(argv[1]), SIGTERM);
   test_lost_input_releases_keys(start(argv[1]));
 }
