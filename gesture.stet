@@ -84,6 +84,7 @@ pub fn decide(keymap: Keymap, layers: [Layer], strokes: [Stroke], now: Moment) -
     }
   }
 
+  // A binding needs its layer, and one that's held needs a deliberate hold.
   claim if result is :bound(index) and keymap.bindings.get(index) is some(binding) {
     (binding.layer == 0 or layers.has(binding.layer))
       and (binding.trigger == :pressed or is_deliberate(strokes, keymap.timing.tap_time, now))

@@ -5,7 +5,7 @@ import ./keymap { Effect, Keymap }
 import ./keys { KeyCode, KeyEvent, is_modifier }
 import ./virtual_keyboard { is_down_after }
 
-// `tick` only says what time it is.
+// `tick` only says what time it is. A press of a key that's already down counts as one.
 pub type Action = tick | press(KeyCode) | release(KeyCode) | release_all
 pub data Input { action: Action, time: Moment }
 
@@ -159,10 +159,7 @@ pub proof fn a_roll_is_not_held(
   claim if is_roll(inputs, first, second, up, tap_time) { not is_held(inputs, first, tap_time) }
 }
 
-pub proof fn a_hold_is_final(inputs: [Input], next: Input, press: Int, tap_time: Duration) {
-  claim if is_held(inputs, press, tap_time) { is_held(inputs + [next], press, tap_time) }
-}
-
+// A later input doesn't take back what an earlier press may mean.
 pub proof fn a_meaning_is_final(
   keymap: Keymap,
   inputs: [Input],
@@ -177,7 +174,6 @@ pub proof fn a_meaning_is_final(
 
   decreases press
 
-  a_hold_is_final(inputs, next, press, keymap.timing.tap_time)
   prove every earlier in 0..press {
     every layer: u8 {
       if may_mean(keymap, inputs, earlier, :layer(layer)) {
@@ -186,19 +182,6 @@ pub proof fn a_meaning_is_final(
     }
   } by {
     a_meaning_is_final(keymap, inputs, next, earlier, :layer(layer))
-  }
-}
-
-pub proof fn a_keypress_is_final(
-  keymap: Keymap,
-  inputs: [Input],
-  next: Input,
-  press: Int,
-  events: [KeyEvent],
-  key: KeyCode,
-) {
-  claim if may_type(keymap, inputs, press, events, key) {
-    may_type(keymap, inputs + [next], press, events, key)
   }
 }
 
@@ -213,18 +196,9 @@ pub proof fn an_explanation_is_final(
   claim if is_explained(keymap, inputs, events, causes) {
     is_explained(keymap, inputs + [next], events, causes)
   }
-
-  prove every at, event in events {
-    if causes.get(at) is some(press) and may_type(keymap, inputs, press, events[..at], event.key) {
-      may_type(keymap, inputs + [next], press, events[..at], event.key)
-    }
-  } by {
-    if causes.get(at) is some(press) {
-      a_keypress_is_final(keymap, inputs, next, press, events[..at], event.key)
-    }
-  }
 }
 
+// What looks like a hold among the waiting strokes is one among the caller's inputs.
 pub proof fn a_deliberate_stroke_is_held(
   inputs: [Input],
   strokes: [Stroke],

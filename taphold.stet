@@ -64,6 +64,7 @@ pub type Resolver {
   inputs: ProofOnly<List<Input>> = proof_only([]),
 
   // For each press that was ever sent, by its index among the events, the input that it stands for.
+  // The entries for releases mean nothing.
   causes: ProofOnly<List<Size>> = proof_only([]),
 }
   // **No stuck keys.** A virtual key is down only for something that's active, and whatever hasn't
@@ -95,6 +96,7 @@ pub type Resolver {
         if active.release is some(up) { up.order } else { @inputs.size },
       )
   }
+  // So each press that goes out has only the modifiers that real keys were holding for it.
   claim is_explained(@keymap, @inputs, @keyboard.events(), @causes)
   claim every cause in @causes { cause < @first_undecided() }
 
@@ -307,7 +309,7 @@ fn Resolver.record_release(edit self, key: KeyCode, time: Moment) {
 
 // The releases share a stamp, so no key seems to be held around another that was still down.
 fn Resolver.record_release_all(edit self, time: Moment) {
-  claim @real_down.is_empty()
+  claim @real_down.is_empty() and @inputs == old @inputs + [Input { action: :release_all, time }]
 
   stamp = Stamp { order: @input_count, time }
   for edit stroke in @waiting {

@@ -33,15 +33,8 @@ fn Resolver.roll(edit self, first: KeyCode, second: KeyCode, times: [Moment; 4])
   events.extend(@push(first, :release, times[2]).events)
   events.extend(@push(second, :release, times[3]).events)
 
-  spec tap_time = @keymap.timing.tap_time
-  prove @inputs.size == start + 12
-  prove every at in start..@inputs.size {
-    if @inputs[at].action is :press(_) { at == start + 1 or at == start + 4 }
-  }
-
-  prove history.is_roll(@inputs, start + 1, start + 4, start + 7, tap_time)
-  proof history.a_roll_is_not_held(@inputs, start + 1, start + 4, start + 7, tap_time)
-  prove not history.is_held(@inputs, start + 4, tap_time)
+  // Each push adds three inputs, with its key event in the middle.
+  prove history.is_roll(@inputs, start + 1, start + 4, start + 7, @keymap.timing.tap_time)
   prove every press in start..@inputs.size {
     every key: KeyCode {
       if keys.is_modifier(key) { not may_mean(@keymap, @inputs, press, :key(key)) }
