@@ -223,7 +223,6 @@ export fn Resolver.push(edit self, key: KeyCode, motion: Motion, time: Moment) -
   _ = @settle(time)  // The caller may have missed a deadline.
 
   match motion {
-    :press if @real_down.has(key) => @record_tick(time)
     :press => @record_press(key, time)
     :release => @record_release(key, time)
   }
@@ -286,9 +285,12 @@ fn Resolver.record_tick(edit self, time: Moment) {
 }
 
 fn Resolver.record_press(edit self, key: KeyCode, time: Moment) {
-  @waiting.push(Stroke { key, press: Stamp { order: @input_count, time } })
-  @real_down.add(key)
-  @inputs = proof_only(@inputs + [Input { action: :press(key), time }])
+  is_new = @real_down.add(key)
+  if is_new {
+    @waiting.push(Stroke { key, press: Stamp { order: @input_count, time } })
+  }
+
+  @inputs = proof_only(@inputs + [Input { action: if is_new { :press(key) } else { :tick }, time }])
   @input_count += 1
 }
 
