@@ -34,6 +34,10 @@
   two keyboards counts as one.
 - An event with an earlier time than the last is taken as it is, since refusing a release would leave
   a key stuck. The order of the calls is the order of the events.
+- Once a call has said that the tap time is over, a key that's still down is held, even if its release
+  then arrives with an earlier time.
+- The chord time may be longer than the tap time. A hold still needs only the tap time, but a key
+  that may start a chord is held back until that's ruled out.
 - `release_all` types whatever was still ambiguous, and doesn't drop it.
 - A binding whose effect is layer 0 does nothing, which disables its key.
 - A keymap is refused if a time isn't positive, a binding has no keys or has one twice, two bindings

@@ -69,24 +69,51 @@ key stands for itself.
 
 ## What's proved, and what's tested
 
-These are proved for every keymap and every sequence of calls:
+These are proved of `push`, `advance` and `release_all`, for every keymap and every sequence of
+calls:
 
 - **No stuck keys.** In the events returned, each key's presses and releases alternate, whatever
-  happens to the layers. Whenever no real key is down, no virtual key is.
+  happens to the layers. Whenever no real key is down, no virtual key is. After any call, a virtual
+  key is down only if a real key that may mean it is, though a modifier may stay down while a press
+  is held back.
 - **Order.** Each real press is used once, in its turn, as itself or as part of a binding that names
-  it. The letters returned are exactly those decisions' letters, in that order.
+  it. The letters returned are exactly those decisions' letters, in that order. No call changes the
+  keymap.
+- **Rolls are typing.** A modifier is only pressed for a real key that's a plain modifier, like
+  Shift, or that was deliberately held. It only acts on keys that were pressed while that key was
+  down. A key is never held if it comes up within the tap time while a later one is still down,
+  unless some call has already given a time at which its tap time was over. This is in terms of the
+  keys and times that you push. Of a chord it speaks of the first key, and that none of the others
+  was rolled is proved of the function that makes each decision.
 - **No endless wait.** A call returns a deadline exactly when it's holding a press back. The deadline
   is later than that call's time, unless that's the largest time there is.
 
-**Rolls are typing** is proved of the function that makes each decision. A key that comes up within
-the tap time, while a later key is still down, is never read as a hold, or as part of a chord that's
-a modifier. Recording the times and the order for that function is only tested.
+[proofs/rolls.stet](proofs/rolls.stet) also proves the plainest case by itself. With every key up,
+push a roll of two keys that aren't plain modifiers, each down for less than the tap time, and no
+modifier is pressed.
 
-Also only tested: which keymaps are accepted, which keys count as modifiers, that the right binding
-wins, that a modifier or a layer covers just the keys pressed under it, that a key comes up promptly
-while others are down, and that an early or late timer changes nothing. The tests have examples,
-random sessions for each rule, and a comparison with a plain version that sees the whole session at
-once. test/hosts.sh tests the C callers under sanitizers, and the daemon through pipes. Nothing has
-been tried on a real keyboard.
+These are proved of one decision, and only tested of whole sessions:
 
-Arguments from C are checked at run time. An invalid enum, or a time beyond ±2⁵⁹ µs, aborts.
+- **A late timer changes nothing.** A decision is the same if it's made later, and a wait can't end
+  before its deadline unless a key event comes.
+- **Precedence.** The bindings are in the order given above, and the first that isn't ruled out
+  decides.
+
+The proofs say when a binding may take effect, and not that it must. So it's only tested that a hold
+or a chord is recognized, and on time, that a modifier or a layer covers all the keys pressed under
+it, that a virtual key stays down as long as its real one, and that a chord ends when any of its keys
+comes up. Also only tested: which keymaps are accepted, and which keys count as modifiers, which the
+claims take from the code.
+
+The tests have examples, random sessions for each rule, and a comparison with a plain version that
+sees the whole session at once. The sessions include `release_all`, early and missed timers, and a
+chord time that's shorter than the tap time, equal or longer. test/hosts.sh tests the C callers under
+sanitizers, and the daemon through pipes. Nothing has been tried on a real keyboard.
+
+Arguments from C are checked at run time. An invalid enum, or a time beyond ±2⁵⁹ µs, aborts. So does
+the count of inputs if it overflows, which takes over 10¹⁶ calls.
+
+The header from `stet release` lists one claim as "not proved": that `every method` keeps the keymap.
+That label is wrong, since `stet prove --list-claims -v` shows it proved of each method. Each export
+repeats the claim, and the header lists those as proved. A header from `stet build` lists every claim
+as not proved, because a build doesn't prove them.

@@ -1,5 +1,5 @@
-// The roll rule in the specification's own words. It's proved from the exports' claims, which shows
-// that they say enough.
+// The roll rule in the specification's own words. Nothing calls this. It makes a daemon's calls,
+// so that the claim is about just the keys that go in and the events that come out.
 
 part of taphold
 

@@ -74,6 +74,10 @@ test "an event with an earlier time than the last isn't lost" {
   expect play(keymap, "@500 +f +a @20 -f -a") == "@20 +f -f +a -a"
 }
 
+test "a hold that the timer has decided isn't undone by a release with an earlier time" {
+  expect play(keymap, "+f @50 +c @200 @199 -f -c") == "@200 +ctrl +c @199 -ctrl -c"
+}
+
 test "the deadline is the end of the tap time, until the key is decided" {
   var resolver = Resolver.new(keymap, timing)
   waiting = Output { events: [], deadline: Moment.from_ms(1200) }
