@@ -77,6 +77,15 @@ test "a chord can hold a layer, and a layer can have chords" {
   expect play(keymap, "+s +space @50 +j +k @99 -s @150 -j") == "@90 +down @150 -down"
 }
 
+test "a roll can't reach a modifier through a chord's layer" {
+  chord = Binding { keys: [code("s"), code("d")], effect: :layer(1) }
+  control = Binding { layer: 1, keys: [code("f")], effect: :key(code("ctrl")) }
+  roll = "+s @30 +d @60 +f @75 -s @90 +c @100 -d @120 -f @150 -c"
+  expect play([chord, control], roll) fails :chord_needs_hold(0)
+  expect play([Binding { ..chord, trigger: :held }, control], roll)
+    == "@75 +s -s +d +f @90 +c @100 -d @120 -f @150 -c"
+}
+
 test "a chord that had to wait still ends at its first release" {
   expect play(keymap, "+j +s +space @50 +h -h -space +h -s -h @300")
     == "@200 +shift +left -left +h -h"
