@@ -114,6 +114,27 @@ pub spec fn may_mean(keymap: Keymap, inputs: [Input], press: Int, effect: Effect
   }
 }
 
+// Whether the typist plainly asked for this effect, since no roll could have reached it. Its key was
+// deliberately held, or has the effect by itself, in layer 0 or a layer that was plainly asked for.
+pub spec fn is_asked_for(keymap: Keymap, inputs: [Input], press: Int, effect: Effect) -> Bool {
+  decreases press
+
+  if not 0 <= press < inputs.size { return false }
+  :press(key) = inputs[press].action else return false
+  effect == :key(key)
+    or is_held(inputs, press, keymap.timing.tap_time)
+    or any binding in keymap.bindings {
+      binding.effect == effect
+        and binding.keys == [key]
+        and binding.trigger == :pressed
+        and (binding.layer == 0 or any earlier in 0..press {
+          is_down_at(inputs, earlier, press)
+            and may_mean(keymap, inputs, earlier, :layer(binding.layer))
+            and is_asked_for(keymap, inputs, earlier, :layer(binding.layer))
+        })
+    }
+}
+
 // Whether the press at `press` may type `key` after these events. Each modifier that they leave
 // down has to be what an earlier key may mean, which was still down when this one was pressed.
 pub spec fn may_type(
@@ -157,6 +178,13 @@ pub proof fn a_roll_is_not_held(
   tap_time: Duration,
 ) {
   claim if is_roll(inputs, first, second, up, tap_time) { not is_held(inputs, first, tap_time) }
+}
+
+// **Rolls are typing,** even where they turn layers on.
+pub proof fn a_modifier_is_asked_for(keymap: Keymap, inputs: [Input], press: Int, key: KeyCode) {
+  claim if is_modifier(key) and may_mean(keymap, inputs, press, :key(key)) {
+    is_asked_for(keymap, inputs, press, :key(key))
+  }
 }
 
 // A later input doesn't take back what an earlier press may mean.

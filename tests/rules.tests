@@ -1,10 +1,10 @@
 // Tries each rule in NOTES.md on whole sessions, looking only at what goes in and what comes out.
 
 import random
-import taphold { KeyCode, KeyEvent, Timing }
+import taphold { Binding, KeyCode, KeyEvent, Timing }
 import ./sessions {
-  Input, any_effects, gaps, letters, modifiers, pick, presses_in, random_keymap, random_session,
-  run, timings,
+  Input, any_effects, gaps, letters, modes, modifiers, pick, presses_in, random_keymap,
+  random_session, run, timings,
 }
 
 fn typed(events: [KeyEvent]) -> List<KeyCode> {
@@ -79,6 +79,24 @@ test "rolled typing gives exactly its letters, and no modifier" (seed: Int) {
     inputs = rolling_session(edit rng, timing)
     sent = run(random_keymap(edit rng, []), timing, inputs, :punctual)
     expect typed(sent) == pressed_keys(inputs)
+    expect not sent.any(event => modifiers.has(event.key))
+  }
+}
+
+// Whether a binding gives up one key of the base layout, so that it's like a real Shift or Fn.
+fn dedicates_key(binding: Binding) -> Bool {
+  binding.layer == 0
+    and binding.keys.size == 1
+    and binding.trigger == :pressed
+    and modes.has(binding.effect)
+}
+
+test "rolled typing presses no modifier, even where it's taken for a chord" (seed: Int) {
+  var rng = random.new(seed)
+  for _ in 0..40 {
+    timing = pick(edit rng, timings)
+    bindings = random_keymap(edit rng, any_effects).filter(binding => not dedicates_key(binding))
+    sent = run(bindings, timing, rolling_session(edit rng, timing), :punctual)
     expect not sent.any(event => modifiers.has(event.key))
   }
 }

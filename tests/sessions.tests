@@ -7,7 +7,7 @@ import ./typist
 // There are few keys, so that chords, holds and layers often collide.
 pub const letters: List<KeyCode> = [30, 31, 32, 33]
 pub const modifiers: List<KeyCode> = [29, 42]
-const modes: List<Effect> = [:key(29), :key(42), :layer(1), :layer(2), :layer(255)]
+pub const modes: List<Effect> = [:key(29), :key(42), :layer(1), :layer(2), :layer(255)]
 pub const any_effects: List<Effect> = modes + [:key(30), :key(31), :key(1), :layer(0)]
 
 // The chord time may be shorter than the tap time, longer or the same.
