@@ -41,4 +41,5 @@
 - `release_all` types whatever was still ambiguous, and doesn't drop it.
 - A binding whose effect is layer 0 does nothing, which disables its key.
 - A keymap is refused if a time isn't positive, a binding has no keys or has one twice, two bindings
-  have the same layer, keys and trigger, or a `pressed` chord is a modifier.
+  have the same layer, keys and trigger, or a `pressed` chord leads to a modifier. It does if it is
+  one, or turns on a layer from which `pressed` bindings alone reach one.

@@ -1,7 +1,7 @@
 // What the caller has told a resolver, for claims to talk about. None of this is kept at run time.
 
 import ./gesture { Stamp, Stroke }
-import ./keymap { Effect, Keymap }
+import ./keymap { Effect, Keymap, leads_to_modifier }
 import ./keys { KeyCode, KeyEvent, is_modifier }
 import ./virtual_keyboard { is_down_after }
 
@@ -114,8 +114,9 @@ pub spec fn may_mean(keymap: Keymap, inputs: [Input], press: Int, effect: Effect
   }
 }
 
-// Whether the typist plainly asked for this effect, since no roll could have reached it. Its key was
-// deliberately held, or has the effect by itself, in layer 0 or a layer that was plainly asked for.
+// Whether the typist plainly asked for this effect, since no roll could have reached it. Its key
+// was deliberately held, or has the effect by itself, in layer 0 or a layer that was plainly asked
+// for.
 pub spec fn is_asked_for(keymap: Keymap, inputs: [Input], press: Int, effect: Effect) -> Bool {
   decreases press
 
@@ -184,6 +185,32 @@ pub proof fn a_roll_is_not_held(
 pub proof fn a_modifier_is_asked_for(keymap: Keymap, inputs: [Input], press: Int, key: KeyCode) {
   claim if is_modifier(key) and may_mean(keymap, inputs, press, :key(key)) {
     is_asked_for(keymap, inputs, press, :key(key))
+  }
+
+  the_way_to_a_modifier_is_asked_for(keymap, inputs, press, :key(key))
+}
+
+proof fn the_way_to_a_modifier_is_asked_for(
+  keymap: Keymap,
+  inputs: [Input],
+  press: Int,
+  effect: Effect,
+) {
+  claim if leads_to_modifier(effect, keymap.modifier_layers)
+      and may_mean(keymap, inputs, press, effect) {
+    is_asked_for(keymap, inputs, press, effect)
+  }
+
+  decreases press
+
+  prove every earlier in 0..press {
+    every layer: u8 {
+      if keymap.modifier_layers.has(layer) and may_mean(keymap, inputs, earlier, :layer(layer)) {
+        is_asked_for(keymap, inputs, earlier, :layer(layer))
+      }
+    }
+  } by {
+    the_way_to_a_modifier_is_asked_for(keymap, inputs, earlier, :layer(layer))
   }
 }
 

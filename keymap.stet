@@ -44,7 +44,8 @@ BadKeymap is Shown {
       :no_keys(index) => "binding {index} has no keys"
       :repeated_key(index) => "binding {index} has a key twice"
       :duplicate(index) => "binding {index} has the same layer, keys and trigger as an earlier one"
-      :chord_needs_hold(index) => "binding {index} makes a chord a modifier, so it has to be held"
+      :chord_needs_hold(index) =>
+        "binding {index} is a chord that leads to a modifier, so it has to be held"
     }
   }
 }
@@ -53,10 +54,16 @@ pub type Keymap {
   // These are in order of precedence, so the first that matches is the one that's meant.
   pub readonly bindings: List<Binding>,
   pub readonly timing: Timing,
+  pub readonly modifier_layers: ProofOnly<Set<Layer>>,
 }
   claim @timing.tap_time > 0s and @timing.chord_time > 0s
   claim every binding in @bindings { not binding.keys.is_empty() }
-  claim every binding in @bindings { not turns_roll_into_modifier(binding) }
+  // The only way to a modifier without a hold is one key at a time, through `modifier_layers`.
+  claim every binding in @bindings {
+    if binding.trigger == :pressed and leads_to_modifier(binding.effect, @modifier_layers) {
+      binding.keys.size == 1 and (binding.layer == 0 or @modifier_layers.has(binding.layer))
+    }
+  }
   claim every i in 0..@bindings.size {
     every j in i + 1..@bindings.size { not outranks(@bindings[j], @bindings[i]) }
   }
@@ -85,25 +92,53 @@ pub fn Keymap.new(bindings: [Binding], timing: Timing) -> Keymap fails BadKeymap
 
   if timing.tap_time <= 0s or timing.chord_time <= 0s { fail :bad_timing }
 
+  modifier_layers = find_modifier_layers(bindings)
   var seen = Set<(Layer, List<KeyCode>, Trigger)>()
   for index, binding in bindings {
     if binding.keys.is_empty() { fail :no_keys(index) }
     if Set.of(binding.keys).size < binding.keys.size { fail :repeated_key(index) }
-    if turns_roll_into_modifier(binding) { fail :chord_needs_hold(index) }
+    if turns_roll_into_modifier(binding, modifier_layers) { fail :chord_needs_hold(index) }
     if not seen.add((binding.layer, binding.keys.sorted(), binding.trigger)) {
       fail :duplicate(index)
     }
   }
 
-  Keymap { bindings: bindings.sorted_by(precedence), timing }
+  Keymap {
+    bindings: bindings.sorted_by(precedence),
+    timing,
+    modifier_layers: proof_only(modifier_layers),
+  }
 }
 
-// A fast enough roll looks just like a chord that's pressed, so only a held one may be a modifier.
-fn turns_roll_into_modifier(binding: Binding) -> Bool {
+// A fast enough roll looks just like a chord that's pressed, so only a held one may lead to a
+// modifier.
+fn turns_roll_into_modifier(binding: Binding, modifier_layers: Set<Layer>) -> Bool {
   binding.keys.size > 1
     and binding.trigger == :pressed
-    and binding.effect is :key(key)
-    and is_modifier(key)
+    and leads_to_modifier(binding.effect, modifier_layers)
+}
+
+pub fn leads_to_modifier(effect: Effect, modifier_layers: Set<Layer>) -> Bool {
+  match effect {
+    :key(key) => is_modifier(key)
+    :layer(layer) => modifier_layers.has(layer)
+  }
+}
+
+// The layers from which presses can reach a modifier with no hold, even by way of other layers.
+// Layer 0 isn't one, since turning it on does nothing.
+fn find_modifier_layers(bindings: [Binding]) -> Set<Layer> {
+  var found = Set<Layer>()
+  loop {
+    next = bindings.first_where(binding => {
+      binding.layer != 0
+        and not found.has(binding.layer)
+        and binding.trigger == :pressed
+        and leads_to_modifier(binding.effect, found)
+    }) else return found
+
+    found.add(next.layer)
+  }
 }
 
 // The longest chord comes first, and then the highest layer. Within a layer, a hold has to be ruled

@@ -29,6 +29,27 @@ test "a chord has to be held to be a modifier" {
   expect Keymap.new([Binding { ..chord, trigger: :held }], timing) succeeds
 }
 
+test "a chord has to be held if presses lead from its layer to a modifier" {
+  chord = Binding { keys: [30, 31], effect: :layer(3) }
+  onward = Binding { layer: 3, keys: [32], effect: :layer(255) }
+  back = Binding { layer: 255, keys: [33], effect: :layer(3) }
+  control = Binding { layer: 255, keys: [34], effect: :key(29) }
+  expect Keymap.new([chord, onward, back, control], timing) fails :chord_needs_hold(0)
+  expect Keymap.new([control, back, onward, chord], timing) fails :chord_needs_hold(3)
+  expect Keymap.new([chord, onward, back], timing) succeeds
+  expect Keymap.new([chord, back, control], timing) succeeds
+
+  // One hold anywhere on the way is enough.
+  var way = [chord, onward, control]
+  way[each(0..3)].trigger = :held
+  expect Keymap.new(way, timing) succeeds
+}
+
+test "a chord that does nothing doesn't lead to the modifiers of layer 0" {
+  chord = Binding { keys: [30, 31], effect: :layer(0) }
+  expect Keymap.new([chord, Binding { keys: [58], effect: :key(29) }], timing) succeeds
+}
+
 test "just the nine modifiers are refused as a pressed chord" {
   refused = List
     .filled_by(65536, code => KeyCode(code))
@@ -81,6 +102,6 @@ test "each refusal says what's wrong, and where" {
     "binding 1 has no keys",
     "binding 2 has a key twice",
     "binding 3 has the same layer, keys and trigger as an earlier one",
-    "binding 4 makes a chord a modifier, so it has to be held",
+    "binding 4 is a chord that leads to a modifier, so it has to be held",
   ]
 }
