@@ -96,6 +96,15 @@ test "unplugging types what was waiting, and doesn't make a shortcut of it" {
   expect play(keymap, "+a +f +c -a @50 unplug @999") == "+a -a @50 +f -f +c -c"
 }
 
+test "unplugging doesn't finish a quick hold around a whole stroke" {
+  expect play(keymap, "+f +c -c @50 unplug") == "@50 +f -f +c -c"
+  expect play(keymap, "+space +j -j @50 unplug") == "@50 +space -space +j -j"
+}
+
+test "unplugging keeps a quick hold that the typist had finished" {
+  expect play(keymap, "+f +d +c -c -d +a @50 unplug") == "@50 +f -f +shift +c -c -shift +a -a"
+}
+
 test "unplugging after a missed deadline sends what a punctual timer would have" {
   expect play(keymap, "+a @50 +f @400 unplug") == "+a @250 +ctrl @400 -ctrl -a"
   expect play(keymap, "oversleep +a @50 +f @400 unplug") == "+a @400 +ctrl -ctrl -a"
