@@ -63,14 +63,15 @@ spec fn has_whole_strokes(inputs: [Input], from: Int, to: Int) -> Bool {
 }
 
 // Whether the input at `press` began a deliberate hold. Its key was still down when the caller said
-// that the tap time had passed, or it was let go after every key that was pressed under it.
+// that the tap time had passed, or the typist let it go after every key that was pressed under it.
+// `release_all` doesn't count as that, since it says nothing about the order that they meant.
 pub spec fn is_held(inputs: [Input], press: Int, tap_time: Duration) -> Bool {
   0 <= press < inputs.size
     and inputs[press].action is :press(key)
     and any end in press + 1..inputs.size {
       stays_down(inputs, key, press, end)
         and (inputs[end].time - inputs[press].time >= tap_time
-          or (inputs[end].action.lifts(key) and has_whole_strokes(inputs, press, end)))
+          or (inputs[end].action == :release(key) and has_whole_strokes(inputs, press, end)))
     }
 }
 

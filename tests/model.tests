@@ -38,7 +38,7 @@ fn matches(binding: Binding, timing: Timing, spans: [Span], inputs: [Input]) -> 
   inner = spans[1..].filter(span => span.down < up)
   binding.trigger == :pressed
     or together >= timing.tap_time
-    or (not inner.is_empty() and inner.all(span => span.up < up))
+    or (inputs[up].action != :unplug and not inner.is_empty() and inner.all(span => span.up < up))
 }
 
 // Returns what each key or chord meant, in the order they were pressed.
