@@ -38,7 +38,8 @@
   then arrives with an earlier time.
 - The chord time may be longer than the tap time. A hold still needs only the tap time, but a key
   that may start a chord is held back until that's ruled out.
-- `release_all` types whatever was still ambiguous, and doesn't drop it.
+- `release_all` types whatever was still ambiguous, and doesn't drop it or make a shortcut of it. A
+  key that it lets go is only held if it has been down for the tap time.
 - A binding whose effect is layer 0 does nothing, which disables its key.
 - A keymap is refused if a time isn't positive, a binding has no keys or has one twice, two bindings
   have the same layer, keys and trigger, or a `pressed` chord leads to a modifier. It does if it is

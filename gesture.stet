@@ -7,7 +7,14 @@ import ./keys { KeyCode, is_modifier }
 pub data Stamp { order: Size, time: Moment }
 
 // One press of a real key, with its release if that has come.
-pub data Stroke { key: KeyCode, press: Stamp, release: Stamp? = none }
+pub data Stroke {
+  key: KeyCode,
+  press: Stamp,
+  release: Stamp? = none,
+
+  // Whether the release was made by `release_all`, and not by the typist.
+  is_cut_short: Bool = false,
+}
 
 // `bound` has an index into the keymap's bindings. That binding takes a stroke for each of its
 // keys.
@@ -32,7 +39,8 @@ pub spec fn is_deliberate(strokes: [Stroke], tap_time: Duration, now: Moment) ->
   first = strokes.first() else return false
   if first.release is some(up) {
     up.time - first.press.time >= tap_time
-      or ((any inner in strokes[1..] { inner.press.order < up.order })
+      or (not first.is_cut_short
+        and (any inner in strokes[1..] { inner.press.order < up.order })
         and every inner in strokes[1..] {
           inner.press.order > up.order or (inner.release is some(end) and end.order < up.order)
         })
@@ -190,10 +198,12 @@ fn judge_chord(chord: Binding, timing: Timing, strokes: [Stroke], now: Moment) -
 }
 
 // Whether other keys were pressed during a stroke, and all came up before it did. If any is still
-// down then, the typist is rolling from one letter to the next.
+// down then, the typist is rolling from one letter to the next. A stroke that was cut short might
+// have gone on to do that.
 fn wraps(stroke: Stroke, later: [Stroke]) -> Bool {
   end = stroke.release else return false
-  later.any(other => other.press.order < end.order)
+  not stroke.is_cut_short
+    and later.any(other => other.press.order < end.order)
     and later.all(other => other.press.order > end.order or other.is_up_before(end))
 }
 

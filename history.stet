@@ -33,10 +33,11 @@ pub spec fn is_recorded(inputs: [Input], stroke: Stroke) -> Bool {
     and inputs[stroke.press.order].action == :press(stroke.key)
     and if stroke.release is some(up) {
       is_stamped(inputs, up)
-        and inputs[up.order].action.lifts(stroke.key)
+        and inputs[up.order].action
+          == if stroke.is_cut_short { :release_all } else { :release(stroke.key) }
         and stays_down(inputs, stroke.key, stroke.press.order, up.order)
     } else {
-      stays_down(inputs, stroke.key, stroke.press.order, inputs.size)
+      not stroke.is_cut_short and stays_down(inputs, stroke.key, stroke.press.order, inputs.size)
     }
 }
 

@@ -309,13 +309,15 @@ fn Resolver.record_release(edit self, key: KeyCode, time: Moment) {
   @input_count += 1
 }
 
-// The releases share a stamp, so no key seems to be held around another that was still down.
 fn Resolver.record_release_all(edit self, time: Moment) {
   claim @real_down.is_empty() and @inputs == old @inputs + [Input { action: :release_all, time }]
 
   stamp = Stamp { order: @input_count, time }
   for edit stroke in @waiting {
-    if stroke.release is none { stroke.release = stamp }
+    if stroke.release is none {
+      stroke.release = stamp
+      stroke.is_cut_short = true
+    }
   }
 
   for edit active in @active {
