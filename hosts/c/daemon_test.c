@@ -57,17 +57,25 @@ static void expect_clean_exit(struct child child) {
   assert(waitpid(child.pid, &status, 0) == child.pid && status == 0);
 }
 
-// The daemon is paused meanwhile, so a slow machine can't make its timer fire between the events.
-static void test_a_backlog_is_judged_by_its_own_times(struct child child) {
+// Pauses the daemon, so that a slow machine can't make its timer fire between the events.
+static void begin_backlog(struct child child) {
   assert(kill(child.pid, SIGSTOP) == 0 && waitpid(child.pid, NULL, WUNTRACED) == child.pid);
+}
+
+static void end_backlog(struct child child) {
+  close(child.input);
+  assert(kill(child.pid, SIGCONT) == 0);
+}
+
+static void test_a_backlog_is_judged_by_its_own_times(struct child child) {
+  begin_backlog(child);
   put(child, 0, EV_KEY, KEY_F, DOWN);
   put(child, 60, EV_KEY, KEY_O, DOWN);
   put(child, 90, EV_KEY, KEY_F, UP);
   put(child, 150, EV_KEY, KEY_O, UP);
   put(child, 900, EV_KEY, KEY_F, DOWN);
   put(child, 1100, EV_KEY, KEY_F, UP);
-  close(child.input);
-  assert(kill(child.pid, SIGCONT) == 0);
+  end_backlog(child);
 
   expect_key(child, KEY_F, DOWN);
   expect_key(child, KEY_F, UP);
@@ -104,6 +112,20 @@ static void test_lost_input_releases_keys(struct child child) {
   expect_clean_exit(child);
 }
 
+static void test_a_roll_whose_releases_are_lost_is_typed(struct child child) {
+  begin_backlog(child);
+  put(child, 0, EV_KEY, KEY_F, DOWN);
+  put(child, 60, EV_KEY, KEY_W, DOWN);
+  put(child, 3000, EV_SYN, SYN_DROPPED, 0);
+  end_backlog(child);
+
+  expect_key(child, KEY_F, DOWN);
+  expect_key(child, KEY_F, UP);
+  expect_key(child, KEY_W, DOWN);
+  expect_key(child, KEY_W, UP);
+  expect_clean_exit(child);
+}
+
 int main(int argc, char **argv) {
   assert(argc == 2);
   alarm(60);  // A missing event would otherwise hang the test.
@@ -112,4 +134,5 @@ int main(int argc, char **argv) {
   test_a_signal_releases_keys(start(argv[1]), SIGINT);
   test_a_signal_releases_keys(start(argv[1]), SIGTERM);
   test_lost_input_releases_keys(start(argv[1]));
+  test_a_roll_whose_releases_are_lost_is_typed(start(argv[1]));
 }
