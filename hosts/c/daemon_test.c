@@ -43,6 +43,15 @@ static bool next_key(struct child child, struct input_event *event) {
   return false;
 }
 
+// Returns KEY_RESERVED at the end of the output.
+static int next_press(struct child child) {
+  struct input_event event;
+  while (next_key(child, &event)) {
+    if (event.value == DOWN) return event.code;
+  }
+  return KEY_RESERVED;
+}
+
 static void expect_key(struct child child, int code, int value) {
   struct input_event event;
   assert(next_key(child, &event) && event.code == code && event.value == value);
@@ -126,6 +135,29 @@ static void test_a_roll_whose_releases_are_lost_is_typed(struct child child) {
   expect_clean_exit(child);
 }
 
+// Fast typing through the daemon's holds, chords and layer, with an event every 25 ms.
+static const struct { int code, value; } typing[] = {
+    {KEY_F, DOWN}, {KEY_C, DOWN},   {KEY_C, UP},   {KEY_S, DOWN},     {KEY_F, UP}, {KEY_D, DOWN},
+    {KEY_S, UP},   {KEY_J, DOWN},   {KEY_D, UP},   {KEY_SPACE, DOWN}, {KEY_J, UP}, {KEY_K, DOWN},
+    {KEY_H, DOWN}, {KEY_SPACE, UP}, {KEY_K, UP},   {KEY_H, UP},
+};
+
+static void test_typing_is_kept_wherever_input_is_lost(const char *program) {
+  for (size_t kept = 0; kept <= sizeof typing / sizeof *typing; kept++) {
+    struct child child = start(program);
+    begin_backlog(child);
+    for (size_t i = 0; i < kept; i++) put(child, i * 25, EV_KEY, typing[i].code, typing[i].value);
+    put(child, 3000, EV_SYN, SYN_DROPPED, 0);
+    end_backlog(child);
+
+    for (size_t i = 0; i < kept; i++) {
+      if (typing[i].value == DOWN) assert(next_press(child) == typing[i].code);
+    }
+    assert(next_press(child) == KEY_RESERVED);
+    expect_clean_exit(child);
+  }
+}
+
 int main(int argc, char **argv) {
   assert(argc == 2);
   alarm(60);  // A missing event would otherwise hang the test.
@@ -134,5 +166,6 @@ int main(int argc, char **argv) {
   test_a_signal_releases_keys(start(argv[1]), SIGINT);
   test_a_signal_releases_keys(start(argv[1]), SIGTERM);
   test_lost_input_releases_keys(start(argv[1]));
+  test_typing_is_kept_wherever_input_is_lost(argv[1]);
   test_a_roll_whose_releases_are_lost_is_typed(start(argv[1]));
 }
