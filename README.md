@@ -46,7 +46,7 @@ taphold_Timing timing = {.tap_time = MS(200), .chord_time = MS(40)};
 | `taphold_Resolver_new(bindings, &timing)` | At the start. If it fails, `taphold_describe` says why. |
 | `taphold_Resolver_push(&resolver, key, motion, time)` | For each real press or release |
 | `taphold_Resolver_advance(&resolver, now)` | At the deadline, after pushing any earlier events |
-| `taphold_Resolver_release_all(&resolver, now)` | Before you exit, or if a keyboard is lost |
+| `taphold_Resolver_release_all(&resolver, now)` | Before you exit, or if a keyboard or its events are lost. Pass the last time that you knew which keys were down. |
 | `taphold_drop_Resolver(&resolver)` | At the end |
 
 The middle three return the `events` to send and the next `deadline`, if there is one. Free that

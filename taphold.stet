@@ -254,7 +254,8 @@ export fn Resolver.advance(edit self, now: Moment) -> Output {
 }
 
 // Lets go of every real key at once. Call this before you exit, and when a keyboard is unplugged
-// or has dropped events. The resolver can still be used afterward.
+// or has dropped events. The keys count as down until `now`, so after a loss, pass the last time
+// that you knew them to be. The resolver can still be used afterward.
 export fn Resolver.release_all(edit self, now: Moment) -> Output {
   // **No stuck keys.**
   claim @keyboard.sent == old @keyboard.sent + result.events and @has_no_stuck_keys()

@@ -75,10 +75,14 @@ static void act_on(struct daemon *daemon, taphold_Output output) {
 
 // Repeats are dropped, since the desktop makes its own for the virtual key that's down.
 static void handle(struct daemon *daemon, struct input_event event) {
-  daemon->now = (int64_t)event.input_event_sec * SECOND + event.input_event_usec;
   if (event.type == EV_SYN && event.code == SYN_DROPPED) {
+    // The time stays as it was, since the keys may have come up long before this event.
     act_on(daemon, taphold_Resolver_release_all(&daemon->resolver, daemon->now));
-  } else if (event.type != EV_KEY) {
+    return;
+  }
+
+  daemon->now = (int64_t)event.input_event_sec * SECOND + event.input_event_usec;
+  if (event.type != EV_KEY) {
     write_event(daemon->now, event.type, event.code, event.value);
   } else if (event.value != VALUE_REPEAT) {
     taphold_Motion motion =
