@@ -164,6 +164,7 @@ int main(int argc, char **argv) {
   test_a_backlog_is_judged_by_its_own_times(start(argv[1]));
   test_a_signal_releases_keys(start(argv[1]), SIGHUP);
   test_a_signal_releases_keys(start(argv[1]), SIGINT);
+  test_a_signal_releases_keys(start(argv[1]), SIGQUIT);
   test_a_signal_releases_keys(start(argv[1]), SIGTERM);
   test_lost_input_releases_keys(start(argv[1]));
   test_typing_is_kept_wherever_input_is_lost(argv[1]);
