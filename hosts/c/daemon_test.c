@@ -1,5 +1,6 @@
 // Runs the daemon that's named on the command line, with pipes in place of its keyboards.
 #include <assert.h>
+#include <limits.h>
 #include <linux/input.h>
 #include <signal.h>
 #include <stdbool.h>
@@ -59,11 +60,12 @@ static void expect_key(struct child child, int code, int value) {
   assert(event.type == EV_SYN && event.code == SYN_REPORT);
 }
 
-static void expect_clean_exit(struct child child) {
+static void expect_exit(struct child child, int code) {
   struct input_event event;
   assert(!next_key(child, &event));
   int status;
-  assert(waitpid(child.pid, &status, 0) == child.pid && status == 0);
+  assert(waitpid(child.pid, &status, 0) == child.pid);
+  assert(WIFEXITED(status) && WEXITSTATUS(status) == code);
 }
 
 // Pauses the daemon, so that a slow machine can't make its timer fire between the events.
@@ -92,7 +94,7 @@ static void test_a_backlog_is_judged_by_its_own_times(struct child child) {
   expect_key(child, KEY_O, UP);
   expect_key(child, KEY_LEFTCTRL, DOWN);
   expect_key(child, KEY_LEFTCTRL, UP);
-  expect_clean_exit(child);
+  expect_exit(child, 0);
 }
 
 // Only the daemon's own timer can decide this.
@@ -106,7 +108,51 @@ static void test_a_signal_releases_keys(struct child child, int stop) {
   hold_control(child, 0);
   assert(kill(child.pid, stop) == 0);
   expect_key(child, KEY_LEFTCTRL, UP);
-  expect_clean_exit(child);
+  expect_exit(child, 0);
+}
+
+static struct child start_with_shift_down(const char *program) {
+  struct child child = start(program);
+  put(child, 0, EV_KEY, KEY_LEFTSHIFT, DOWN);
+  expect_key(child, KEY_LEFTSHIFT, DOWN);
+  return child;
+}
+
+static void test_no_signal_leaves_a_key_down(const char *program) {
+  for (int number = 1; number <= SIGRTMAX; number++) {
+    if (number > SIGSYS && number < SIGRTMIN) continue;  // These are the C library's own.
+    switch (number) {
+      case SIGKILL: case SIGABRT: case SIGBUS: case SIGFPE: case SIGILL: case SIGSEGV:
+      case SIGSYS: case SIGTRAP:
+        continue;  // It can't be caught, or it means a crash.
+    }
+
+    struct child child = start_with_shift_down(program);
+    assert(kill(child.pid, number) == 0);
+    switch (number) {
+      case SIGCHLD: case SIGCONT: case SIGURG: case SIGWINCH:
+      case SIGSTOP: case SIGTSTP: case SIGTTIN: case SIGTTOU:
+        // These don't end a program, so the daemon has to carry on.
+        assert(kill(child.pid, SIGCONT) == 0);
+        put(child, 10, EV_KEY, KEY_A, DOWN);
+        put(child, 20, EV_KEY, KEY_A, UP);
+        expect_key(child, KEY_A, DOWN);
+        expect_key(child, KEY_A, UP);
+        close(child.input);
+    }
+    expect_key(child, KEY_LEFTSHIFT, UP);
+    expect_exit(child, 0);
+  }
+}
+
+static void test_an_impossible_time_releases_keys(const char *program, long seconds, long micros) {
+  struct child child = start_with_shift_down(program);
+  struct input_event event = {.type = EV_KEY, .code = KEY_A, .value = DOWN};
+  event.input_event_sec = seconds;
+  event.input_event_usec = micros;
+  assert(write(child.input, &event, sizeof event) == sizeof event);
+  expect_key(child, KEY_LEFTSHIFT, UP);
+  expect_exit(child, 1);
 }
 
 static void test_lost_input_releases_keys(struct child child) {
@@ -118,7 +164,7 @@ static void test_lost_input_releases_keys(struct child child) {
   hold_control(child, 1000);
   close(child.input);
   expect_key(child, KEY_LEFTCTRL, UP);
-  expect_clean_exit(child);
+  expect_exit(child, 0);
 }
 
 static void test_a_roll_whose_releases_are_lost_is_typed(struct child child) {
@@ -132,7 +178,7 @@ static void test_a_roll_whose_releases_are_lost_is_typed(struct child child) {
   expect_key(child, KEY_F, UP);
   expect_key(child, KEY_W, DOWN);
   expect_key(child, KEY_W, UP);
-  expect_clean_exit(child);
+  expect_exit(child, 0);
 }
 
 // Fast typing through the daemon's holds, chords and layer, with an event every 25 ms.
@@ -154,7 +200,7 @@ static void test_typing_is_kept_wherever_input_is_lost(const char *program) {
       if (typing[i].value == DOWN) assert(next_press(child) == typing[i].code);
     }
     assert(next_press(child) == KEY_RESERVED);
-    expect_clean_exit(child);
+    expect_exit(child, 0);
   }
 }
 
@@ -166,6 +212,11 @@ int main(int argc, char **argv) {
   test_a_signal_releases_keys(start(argv[1]), SIGINT);
   test_a_signal_releases_keys(start(argv[1]), SIGQUIT);
   test_a_signal_releases_keys(start(argv[1]), SIGTERM);
+  test_no_signal_leaves_a_key_down(argv[1]);
+  test_an_impossible_time_releases_keys(argv[1], LONG_MAX, 0);
+  test_an_impossible_time_releases_keys(argv[1], 1, LONG_MAX);
+  test_an_impossible_time_releases_keys(argv[1], 0, (1L << 59) + 1);
+  test_an_impossible_time_releases_keys(argv[1], 0, -(1L << 59) - 1);
   test_lost_input_releases_keys(start(argv[1]));
   test_typing_is_kept_wherever_input_is_lost(argv[1]);
   test_a_roll_whose_releases_are_lost_is_typed(start(argv[1]));
