@@ -44,3 +44,6 @@
 - A keymap is refused if a time isn't positive, a binding has no keys or has one twice, two bindings
   have the same layer, keys and trigger, or a `pressed` chord leads to a modifier. It does if it is
   one, or turns on a layer from which `pressed` bindings alone reach one.
+- The daemon releases its keys and exits at the end of its input, and on any signal that would end it
+  but SIGKILL or a crash. After a failed read or a time beyond the library's range, it does so with
+  exit code 1.

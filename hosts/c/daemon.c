@@ -1,6 +1,7 @@
 // A small daemon. It reads Linux input events from standard input, and writes the rewritten ones to
 // standard output, so it goes between a program that grabs a keyboard and one that feeds uinput.
 #include <err.h>
+#include <errno.h>
 #include <linux/input.h>
 #include <poll.h>
 #include <signal.h>
@@ -12,6 +13,9 @@
 
 enum { SECOND = 1000000 };
 enum { VALUE_RELEASE, VALUE_PRESS, VALUE_REPEAT };
+
+// The library aborts on a time that's further from 0 than this.
+static const taphold_Moment max_time = (int64_t)1 << 59;
 
 struct daemon {
   taphold_Resolver resolver;
@@ -73,6 +77,10 @@ static void act_on(struct daemon *daemon, taphold_Output output) {
   taphold_drop_Output(&output);
 }
 
+static __int128 time_of(struct input_event event) {
+  return (__int128)event.input_event_sec * SECOND + event.input_event_usec;
+}
+
 // Repeats are dropped, since the desktop makes its own for the virtual key that's down.
 static void handle(struct daemon *daemon, struct input_event event) {
   if (event.type == EV_SYN && event.code == SYN_DROPPED) {
@@ -81,7 +89,7 @@ static void handle(struct daemon *daemon, struct input_event event) {
     return;
   }
 
-  daemon->now = (int64_t)event.input_event_sec * SECOND + event.input_event_usec;
+  daemon->now = time_of(event);
   if (event.type != EV_KEY) {
     write_event(daemon->now, event.type, event.code, event.value);
   } else if (event.value != VALUE_REPEAT) {
@@ -91,13 +99,17 @@ static void handle(struct daemon *daemon, struct input_event event) {
   }
 }
 
-// Returns what `read` did. A pipe may deliver an event in pieces.
+// Returns what `read` did, or -1 for a damaged event. A pipe may deliver an event in pieces.
 static ssize_t read_input(struct daemon *daemon) {
   char *rest = (char *)&daemon->input + daemon->bytes_read;
   ssize_t size = read(STDIN_FILENO, rest, sizeof daemon->input - daemon->bytes_read);
   if (size > 0) daemon->bytes_read += size;
   if (daemon->bytes_read == sizeof daemon->input) {
     daemon->bytes_read = 0;
+    if (time_of(daemon->input) < -max_time || time_of(daemon->input) > max_time) {
+      errno = ERANGE;
+      return -1;
+    }
     handle(daemon, daemon->input);
   }
   return size;
@@ -122,12 +134,15 @@ static bool run(struct daemon *daemon, int signals) {
   }
 }
 
+// Catches every signal that would end the daemon, apart from those of a crash.
 static int catch_stop_signals(void) {
+  const int harmless[] = {SIGCHLD, SIGCONT, SIGTSTP, SIGTTIN, SIGTTOU, SIGURG, SIGWINCH};
+  const int crashes[] = {SIGABRT, SIGBUS, SIGFPE, SIGILL, SIGSEGV, SIGSYS, SIGTRAP};
+
   sigset_t stops;
-  sigemptyset(&stops);
-  sigaddset(&stops, SIGHUP);
-  sigaddset(&stops, SIGINT);
-  sigaddset(&stops, SIGTERM);
+  sigfillset(&stops);
+  for (size_t i = 0; i < COUNT(harmless); i++) sigdelset(&stops, harmless[i]);
+  for (size_t i = 0; i < COUNT(crashes); i++) sigdelset(&stops, crashes[i]);
   sigprocmask(SIG_BLOCK, &stops, NULL);
 
   int signals = signalfd(-1, &stops, 0);
