@@ -60,6 +60,15 @@ static void expect_key(struct child child, int code, int value) {
   assert(event.type == EV_SYN && event.code == SYN_REPORT);
 }
 
+// Checks the next event of any type but EV_SYN.
+static void expect_event(struct child child, int type, int code, int value) {
+  struct input_event event;
+  do {
+    assert(read(child.output, &event, sizeof event) == sizeof event);
+  } while (event.type == EV_SYN);
+  assert(event.type == type && event.code == code && event.value == value);
+}
+
 static void expect_exit(struct child child, int code) {
   struct input_event event;
   assert(!next_key(child, &event));
@@ -94,6 +103,19 @@ static void test_a_backlog_is_judged_by_its_own_times(struct child child) {
   expect_key(child, KEY_O, UP);
   expect_key(child, KEY_LEFTCTRL, DOWN);
   expect_key(child, KEY_LEFTCTRL, UP);
+  expect_exit(child, 0);
+}
+
+static void test_a_wheel_in_a_backlog_gets_its_modifier(struct child child) {
+  begin_backlog(child);
+  put(child, 0, EV_KEY, KEY_F, DOWN);
+  put(child, 300, EV_REL, REL_WHEEL, 1);
+  put(child, 400, EV_KEY, KEY_F, UP);
+  end_backlog(child);
+
+  expect_event(child, EV_KEY, KEY_LEFTCTRL, DOWN);
+  expect_event(child, EV_REL, REL_WHEEL, 1);
+  expect_event(child, EV_KEY, KEY_LEFTCTRL, UP);
   expect_exit(child, 0);
 }
 
@@ -208,6 +230,7 @@ int main(int argc, char **argv) {
   assert(argc == 2);
   alarm(60);  // A missing event would otherwise hang the test.
   test_a_backlog_is_judged_by_its_own_times(start(argv[1]));
+  test_a_wheel_in_a_backlog_gets_its_modifier(start(argv[1]));
   test_a_signal_releases_keys(start(argv[1]), SIGHUP);
   test_a_signal_releases_keys(start(argv[1]), SIGINT);
   test_a_signal_releases_keys(start(argv[1]), SIGQUIT);
