@@ -119,6 +119,25 @@ static void test_a_wheel_in_a_backlog_gets_its_modifier(struct child child) {
   expect_exit(child, 0);
 }
 
+static void test_other_events_follow_just_the_decisions_that_were_due(const char *program) {
+  for (int type = EV_REL; type <= EV_SW; type++) {
+    for (int ms = 199; ms <= 201; ms++) {
+      struct child child = start(program);
+      begin_backlog(child);
+      put(child, 0, EV_KEY, KEY_F, DOWN);
+      put(child, ms, type, 1, 7);
+      put(child, 400, EV_KEY, KEY_F, UP);
+      end_backlog(child);
+
+      if (ms < 200) expect_event(child, type, 1, 7);
+      expect_event(child, EV_KEY, KEY_LEFTCTRL, DOWN);
+      if (ms >= 200) expect_event(child, type, 1, 7);
+      expect_event(child, EV_KEY, KEY_LEFTCTRL, UP);
+      expect_exit(child, 0);
+    }
+  }
+}
+
 // Only the daemon's own timer can decide this.
 static void hold_control(struct child child, int ms) {
   put(child, ms, EV_KEY, KEY_F, DOWN);
@@ -231,6 +250,7 @@ int main(int argc, char **argv) {
   alarm(60);  // A missing event would otherwise hang the test.
   test_a_backlog_is_judged_by_its_own_times(start(argv[1]));
   test_a_wheel_in_a_backlog_gets_its_modifier(start(argv[1]));
+  test_other_events_follow_just_the_decisions_that_were_due(argv[1]);
   test_a_signal_releases_keys(start(argv[1]), SIGHUP);
   test_a_signal_releases_keys(start(argv[1]), SIGINT);
   test_a_signal_releases_keys(start(argv[1]), SIGQUIT);
