@@ -19,7 +19,8 @@ static const taphold_Moment max_time = (int64_t)1 << 59;
 
 struct daemon {
   taphold_Resolver resolver;
-  taphold_Moment now, deadline;  // These are on the clock that stamps the input.
+  taphold_Moment now;  // This and the deadline are on the clock that stamps the input.
+  taphold_MomentOrNone deadline;
   int timer;
   struct input_event input;
   size_t bytes_read;
@@ -67,10 +68,10 @@ static void act_on(struct daemon *daemon, taphold_Output output) {
     write_event(daemon->now, EV_SYN, SYN_REPORT, 0);
   }
 
+  daemon->deadline = output.deadline;
   struct itimerspec setting = {0};
   if (output.deadline.is_some) {
-    daemon->deadline = output.deadline.value;
-    int64_t wait = daemon->deadline - daemon->now;
+    int64_t wait = output.deadline.value - daemon->now;
     setting.it_value = (struct timespec){wait / SECOND, wait % SECOND * 1000};
   }
   if (timerfd_settime(daemon->timer, 0, &setting, NULL) < 0) err(1, "timerfd_settime");
@@ -89,7 +90,12 @@ static void handle(struct daemon *daemon, struct input_event event) {
     return;
   }
 
+  // Input is read before the timer, so this event may be from after the deadline.
   daemon->now = time_of(event);
+  if (daemon->deadline.is_some && daemon->deadline.value <= daemon->now) {
+    act_on(daemon, taphold_Resolver_advance(&daemon->resolver, daemon->now));
+  }
+
   if (event.type != EV_KEY) {
     write_event(daemon->now, event.type, event.code, event.value);
   } else if (event.value != VALUE_REPEAT) {
@@ -128,7 +134,7 @@ static bool run(struct daemon *daemon, int signals) {
       ssize_t size = read_input(daemon);
       if (size <= 0) return size == 0;
     } else {
-      daemon->now = daemon->deadline;
+      daemon->now = daemon->deadline.value;
       act_on(daemon, taphold_Resolver_advance(&daemon->resolver, daemon->now));
     }
   }
