@@ -161,10 +161,13 @@ spec fn Resolver.follows(self, before: Resolver) -> Bool {
 }
 
 // There's a deadline exactly when a stroke is held back, and it's in the future, unless the clock
-// has reached the end of its range. Nothing is held back once every real key is up.
+// has reached the end of its range. It's within the tap time or the chord time of such a stroke's
+// press. Nothing is held back once every real key is up.
 spec fn Resolver.is_timely(self, deadline: Moment?, now: Moment) -> Bool {
   if deadline is some(time) {
-    time >= now + 1us and not @waiting.is_empty() and not @real_down.is_empty()
+    time >= now + 1us and not @real_down.is_empty() and any stroke in @waiting {
+      time - stroke.press.time <= max(@keymap.timing.tap_time, @keymap.timing.chord_time)
+    }
   } else {
     @waiting.is_empty()
   }
