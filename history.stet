@@ -95,15 +95,16 @@ pub spec fn is_down_at(inputs: [Input], press: Int, at: Int) -> Bool {
     and stays_down(inputs, key, press, at)
 }
 
-// Whether the press at `press` may have this effect: as its own key, or by a binding whose layer an
-// earlier key is holding. A binding that's held needs a deliberate hold. So does any other that's a
-// modifier, unless the keymap makes that one key a plain modifier, like a real Shift.
+// Whether the press at `press` may have this effect: as its own key unless the keymap replaces
+// that, or by a binding whose layer an earlier key is holding. A binding that's held needs a
+// deliberate hold. So does any other that's a modifier, unless the keymap makes that one key a
+// plain modifier, like a real Shift.
 pub spec fn may_mean(keymap: Keymap, inputs: [Input], press: Int, effect: Effect) -> Bool {
   decreases press
 
   if not 0 <= press < inputs.size { return false }
   :press(key) = inputs[press].action else return false
-  effect == :key(key) or any binding in keymap.bindings {
+  (effect == :key(key) and not keymap.replaces(key)) or any binding in keymap.bindings {
     binding.effect == effect
       and binding.keys.has(key)
       and (is_held(inputs, press, keymap.timing.tap_time)

@@ -85,6 +85,13 @@ pub spec fn Keymap.allows(self, pressed: [KeyCode], effect: Effect) -> Bool {
   }
 }
 
+// Whether a key never stands for itself, as when Caps Lock is bound to Escape.
+pub spec fn Keymap.replaces(self, key: KeyCode) -> Bool {
+  any binding in @bindings {
+    binding.layer == 0 and binding.keys == [key] and binding.trigger == :pressed
+  }
+}
+
 pub fn Keymap.new(bindings: [Binding], timing: Timing) -> Keymap fails BadKeymap {
   claim if succeeds {
     is_permutation(result.bindings, bindings) and result.timing == timing

@@ -85,6 +85,11 @@ pub type Resolver {
   claim every method { identical(@keymap, old @keymap) }
   // **Rolls are typing.** Decisions are made from the real times and order of the keys.
   claim @input_count == @inputs.size and are_latest(@inputs, @waiting)
+  claim every press, input in @inputs {
+    if input.action is :press(key) and is_down_at(@inputs, press, @inputs.size) {
+      @real_down.has(key)
+    }
+  }
   // Whatever is active is what a real press may mean, and knows if that key has come up.
   claim every active in @active {
     may_mean(@keymap, @inputs, active.press, active.effect)

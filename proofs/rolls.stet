@@ -3,10 +3,11 @@
 
 part of taphold
 
-// Whether a key is a modifier without being held, by itself or in some layer of the keymap.
-spec fn Resolver.is_plain_modifier(self, key: KeyCode) -> Bool {
-  keys.is_modifier(key) or any binding in @keymap.bindings {
-    binding.keys == [key]
+// Whether a key is a modifier without being held, by itself or by a binding in this layer.
+spec fn Resolver.is_plain_modifier(self, key: KeyCode, layer: Layer) -> Bool {
+  (keys.is_modifier(key) and not @keymap.replaces(key)) or any binding in @keymap.bindings {
+    binding.layer == layer
+      and binding.keys == [key]
       and binding.trigger == :pressed
       and binding.effect is :key(sent)
       and keys.is_modifier(sent)
@@ -18,8 +19,19 @@ spec fn Resolver.is_plain_modifier(self, key: KeyCode) -> Bool {
 fn Resolver.roll(edit self, first: KeyCode, second: KeyCode, times: [Moment; 4]) -> List<KeyEvent> {
   proved require @real_down.is_empty() and @waiting.is_empty() and @keyboard.outbox.is_empty()
   proved require first != second
-    and not @is_plain_modifier(first)
-    and not @is_plain_modifier(second)
+    and not @is_plain_modifier(first, 0)
+    and not @is_plain_modifier(second, 0)
+
+  // Another layer only matters if the first key is dedicated to it, like a real Fn.
+  proved require every binding in @keymap.bindings {
+    if binding.layer == 0
+        and binding.keys == [first]
+        and binding.trigger == :pressed
+        and binding.effect is :layer(layer) {
+      not @is_plain_modifier(second, layer)
+    }
+  }
+
   proved require times[0] <= times[1] <= times[2] <= times[3]
   proved require times[2] - times[0] < @keymap.timing.tap_time
   proved require times[3] - times[1] < @keymap.timing.tap_time
@@ -28,6 +40,7 @@ fn Resolver.roll(edit self, first: KeyCode, second: KeyCode, times: [Moment; 4])
 
   spec start = @inputs.size
   spec before = self
+  prove every earlier in 0..start { not is_down_at(@inputs, earlier, start) }
   var events = @push(first, :press, times[0]).events
   events.extend(@push(second, :press, times[1]).events)
   events.extend(@push(first, :release, times[2]).events)
@@ -35,6 +48,34 @@ fn Resolver.roll(edit self, first: KeyCode, second: KeyCode, times: [Moment; 4])
 
   // Each push adds three inputs, with its key event in the middle.
   prove history.is_roll(@inputs, start + 1, start + 4, start + 7, @keymap.timing.tap_time)
+  prove not history.is_held(@inputs, start + 1, @keymap.timing.tap_time)
+  prove not history.is_held(@inputs, start + 4, @keymap.timing.tap_time)
+  prove before.inputs.is_prefix_of(@inputs)
+  prove every earlier in 0..start { not is_down_at(@inputs, earlier, start) }
+  prove every earlier in 0..start + 1 { not is_down_at(@inputs, earlier, start + 1) }
+  prove every earlier in 0..start + 4 {
+    earlier == start + 1 or not is_down_at(@inputs, earlier, start + 4)
+  }
+
+  prove @inputs[start + 1].action == :press(first) and @inputs[start + 4].action == :press(second)
+  prove every key: KeyCode {
+    if keys.is_modifier(key) { not may_mean(@keymap, @inputs, start + 1, :key(key)) }
+  }
+
+  prove every layer: Layer {
+    if may_mean(@keymap, @inputs, start + 1, :layer(layer)) {
+      not @is_plain_modifier(second, layer)
+    }
+  }
+
+  prove every key: KeyCode {
+    if keys.is_modifier(key) { not may_mean(@keymap, @inputs, start + 4, :key(key)) }
+  }
+
+  prove every press in start..@inputs.size {
+    if @inputs[press].action is :press(_) { press == start + 1 or press == start + 4 }
+  }
+
   prove every press in start..@inputs.size {
     every key: KeyCode {
       if keys.is_modifier(key) { not may_mean(@keymap, @inputs, press, :key(key)) }
