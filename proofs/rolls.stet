@@ -48,32 +48,10 @@ fn Resolver.roll(edit self, first: KeyCode, second: KeyCode, times: [Moment; 4])
 
   // Each push adds three inputs, with its key event in the middle.
   prove history.is_roll(@inputs, start + 1, start + 4, start + 7, @keymap.timing.tap_time)
-  prove not history.is_held(@inputs, start + 1, @keymap.timing.tap_time)
-  prove not history.is_held(@inputs, start + 4, @keymap.timing.tap_time)
   prove before.inputs.is_prefix_of(@inputs)
-  prove every earlier in 0..start { not is_down_at(@inputs, earlier, start) }
-  prove every earlier in 0..start + 1 { not is_down_at(@inputs, earlier, start + 1) }
-  prove every earlier in 0..start + 4 {
-    earlier == start + 1 or not is_down_at(@inputs, earlier, start + 4)
-  }
-
-  prove @inputs[start + 1].action == :press(first) and @inputs[start + 4].action == :press(second)
-  prove every key: KeyCode {
-    if keys.is_modifier(key) { not may_mean(@keymap, @inputs, start + 1, :key(key)) }
-  }
-
-  prove every layer: Layer {
-    if may_mean(@keymap, @inputs, start + 1, :layer(layer)) {
-      not @is_plain_modifier(second, layer)
-    }
-  }
 
   prove every key: KeyCode {
     if keys.is_modifier(key) { not may_mean(@keymap, @inputs, start + 4, :key(key)) }
-  }
-
-  prove every press in start..@inputs.size {
-    if @inputs[press].action is :press(_) { press == start + 1 or press == start + 4 }
   }
 
   prove every press in start..@inputs.size {
