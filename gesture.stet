@@ -81,6 +81,15 @@ pub fn decide(keymap: Keymap, layers: [Layer], strokes: [Stroke], now: Moment) -
       }
   }
 
+  // A chord's keys were all down at once.
+  claim if result is :bound(index) and keymap.bindings.get(index) is some(binding) {
+    every stroke in strokes[..binding.keys.size] {
+      if stroke.release is some(up) and binding.keys.size > 1 {
+        up.order >= strokes[binding.keys.size - 1].press.order
+      }
+    }
+  }
+
   // **Rolls are typing.** A rolled stroke is never part of a hold. It's only a modifier if the
   // keymap makes that key a plain one, like a real Shift.
   claim if result is :bound(index) and keymap.bindings.get(index) is some(binding) {

@@ -33,6 +33,7 @@ test "a roll through a chord's keys is typing" {
 test "a key that's tapped twice isn't a chord, even if time goes backward" {
   expect play(keymap, "+j +d -d +d @100 -j -d") == "@100 +j -j +d -d +d -d"
   expect play(keymap, "@500 +j +d -d @0 +d @700") == "@700 +shift +d -d +d"
+  expect play(keymap, "@500 +j @0 +d @300 -d @10 +d @700") == "@700 +shift +d -d +d"
 }
 
 test "another key's press breaks up a chord, and its release doesn't" {

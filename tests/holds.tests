@@ -42,6 +42,10 @@ test "a roll is still typing when it has a whole stroke inside" {
   expect play(keymap, "+f +c -c +a -f -a") == "+f -f +c -c +a -a"
 }
 
+test "a letter can roll into a real modifier" {
+  expect play(keymap, "+f +shift -f +a -a -shift") == "+f -f +shift +a -a -shift"
+}
+
 test "a letter can roll into a hold" {
   expect play(keymap, "+f @40 +d @90 -f @300 +c -c -d") == "@90 +f -f @240 +shift @300 +c -c -shift"
 }

@@ -11,7 +11,9 @@ fn typed(events: [KeyEvent]) -> List<KeyCode> {
   events.filter(event => event.motion == :press and letters.has(event.key)).map(event => event.key)
 }
 
-fn pressed_keys(inputs: [Input]) -> List<KeyCode> { presses_in(inputs).map(((_, key)) => key) }
+fn pressed_letters(inputs: [Input]) -> List<KeyCode> {
+  presses_in(inputs).map(((_, key)) => key).filter(key => letters.has(key))
+}
 
 test "every press gets one release, even if time goes backward" (seed: Int) {
   var rng = random.new(seed)
@@ -35,7 +37,7 @@ test "letters come out in the order they were pressed" (seed: Int) {
     timing = pick(edit rng, timings)
     bindings = random_keymap(edit rng, [])
     inputs = random_session(edit rng, gaps(timing))
-    pressed = pressed_keys(inputs)
+    pressed = pressed_letters(inputs)
     sent = typed(run(bindings, timing, inputs, :punctual))
 
     var matched = 0
@@ -78,7 +80,7 @@ test "rolled typing gives exactly its letters, and no modifier" (seed: Int) {
     timing = pick(edit rng, timings)
     inputs = rolling_session(edit rng, timing)
     sent = run(random_keymap(edit rng, []), timing, inputs, :punctual)
-    expect typed(sent) == pressed_keys(inputs)
+    expect typed(sent) == pressed_letters(inputs)
     expect not sent.any(event => modifiers.has(event.key))
   }
 }

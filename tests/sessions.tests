@@ -7,6 +7,7 @@ import ./typist
 // There are few keys, so that chords, holds and layers often collide.
 pub const letters: List<KeyCode> = [30, 31, 32, 33]
 pub const modifiers: List<KeyCode> = [29, 42]
+const real_shift: KeyCode = 42
 pub const modes: List<Effect> = [:key(29), :key(42), :layer(1), :layer(2), :layer(255)]
 pub const any_effects: List<Effect> = modes + [:key(30), :key(31), :key(1), :layer(0)]
 
@@ -48,6 +49,7 @@ pub fn random_keymap(edit rng: random.Rng, pressed_effects: [Effect]) -> List<Bi
     var keys = copy letters
     rng.shuffle(edit keys)
     keys.truncate(pick(edit rng, [1, 1, 1, 1, 2, 2, 2, 3, 4]))
+    if rng.below(10) == 0 { keys[0] = real_shift }
     layer = pick(edit rng, [u8(0), 0, 0, 1, 2, 255])
     binding = if pressed_effects.is_empty() or rng.below(2) == 0 {
       Binding { layer, keys, trigger: :held, effect: pick(edit rng, modes) }
@@ -62,12 +64,13 @@ pub fn random_keymap(edit rng: random.Rng, pressed_effects: [Effect]) -> List<Bi
   bindings
 }
 
-// Presses and releases letters at random, and ends with all of them up. Now and then the keyboard
-// is unplugged, or a key repeats its last motion.
+// Presses and releases letters at random, in some sessions with a real Shift, and ends with all of
+// them up. Now and then the keyboard is unplugged, or a key repeats its last motion.
 pub fn random_session(edit rng: random.Rng, steps: [Duration]) -> List<Input> {
+  keys = if rng.below(3) == 0 { letters + [real_shift] } else { letters }
   var inputs = List<Input>(), down = Set<KeyCode>(), time = Moment.epoch()
   while inputs.size < 48 or not down.is_empty() {
-    key = pick(edit rng, if inputs.size < 48 { letters } else { down.keys() })
+    key = pick(edit rng, if inputs.size < 48 { keys } else { down.keys() })
     time += pick(edit rng, steps)
     action: Action = match rng.below(20) {
       0 => :unplug
