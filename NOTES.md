@@ -8,6 +8,20 @@
 - **Whose key codes?** Taken as Linux's (evdev). They matter only in telling which keys are modifiers.
 - **Should a letter that doubles as a modifier be able to auto-repeat?** The spec doesn't ask, so it
   can't: holding it always gives the modifier.
+- **Is it a roll if only the two presses are within the tap time?** Taken as no: the first key has
+  to come up within it too. With 200 ms, F down at 0, C down at 190 and F up at 210 is Control+C.
+  Otherwise a quick shortcut would turn into letters whenever Control was let go first.
+- **Should a hold wait for releases that are delivered late?** Taken as no. Once a call has said that
+  the tap time is over, a key that's still down is held, even if its release then arrives with an
+  earlier time. So a stall upstream of the daemon can turn a roll into a shortcut. A grace period
+  would make that rarer, and every hold slower.
+- **Does the roll rule apply to a key that's given up to a modifier or a layer?** Taken as no, as with
+  a real Shift. So such a layer key, rolled into a key that's Control in its layer and then into C,
+  is Control+C.
+- **Is Caps Lock a modifier?** Taken as yes, since desktops often turn it into Control. The price is
+  that a chord for it, such as both Shifts, has to be held.
+- **Should the daemon make up for steps of the wall clock?** Taken as no: it trusts its input's times.
+  If they go back an hour while F is ambiguous, later keys wait until F comes up.
 
 ## Rules that must always hold
 1. **No stuck keys.** Every press that's sent gets its one release, even if the layout changes while
@@ -34,8 +48,6 @@
   two keyboards counts as one.
 - An event with an earlier time than the last is taken as it is, since refusing a release would leave
   a key stuck. The order of the calls is the order of the events.
-- Once a call has said that the tap time is over, a key that's still down is held, even if its release
-  then arrives with an earlier time.
 - The chord time may be longer than the tap time. A hold still needs only the tap time, but a key
   that may start a chord is held back until that's ruled out.
 - `release_all` types whatever was still ambiguous, and doesn't drop it or make a shortcut of it. A

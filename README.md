@@ -50,9 +50,13 @@ taphold_Timing timing = {.tap_time = MS(200), .chord_time = MS(40)};
 | `taphold_drop_Resolver(&resolver)` | At the end |
 
 The middle three return the `events` to send and the next `deadline`, if there is one. Free that
-with `taphold_drop_Output`. Times are microseconds on any one clock, ideally a monotonic one. Use a
-resolver from one thread at a time. In ordinary typing an event takes about 125 ns, and that grows
-with the number of bindings, and of keys that are down or held back.
+with `taphold_drop_Output`. Use a resolver from one thread at a time. In ordinary typing an event
+takes about 125 ns, and that grows with the number of bindings, and of keys that are down or held
+back.
+
+Times are microseconds on any one clock, which should be monotonic. A step forward can turn a roll
+into a hold, and a step back delays a hold by as much. Linux stamps events with the wall clock unless
+the program that opens the keyboard asks for another, with `EVIOCSCLOCKID`.
 
 ## How it decides
 
@@ -67,6 +71,9 @@ Of the bindings that match, the one with most keys wins, then the one in the hig
 on, and then held over pressed. So bind a key both ways to change its tap too. If none matches, the
 key stands for itself.
 
+A fast roll can look just like a pressed chord. So a keymap is refused if one is a modifier, or turns
+on a layer where a modifier can be reached with no hold. Make that chord held.
+
 ## What's proved, and what's tested
 
 These are proved of `push`, `advance` and `release_all`, for every keymap and every sequence of
@@ -80,17 +87,22 @@ calls:
   it. The letters returned are exactly those decisions' letters, in that order. No call changes the
   keymap.
 - **Rolls are typing.** A modifier is only pressed for a real key that's a plain modifier, like
-  Shift, or that was deliberately held. It only acts on keys that were pressed while that key was
-  down. A key is never held if it comes up within the tap time while a later one is still down,
-  unless some call has already given a time at which its tap time was over. This is in terms of the
-  keys and times that you push. Of a chord it speaks of the first key, and that none of the others
-  was rolled is proved of the function that makes each decision.
+  Shift, or that was deliberately held. If it's only a plain modifier in some layer, that layer was
+  turned on by a hold or by a key of its own, and so on down to layer 0. A modifier only acts on keys
+  that were pressed while its own key was down.
+
+  A key is never held if it comes up within the tap time while a later one is still down, or by
+  `release_all`, unless some call has already given a time at which its tap time was over. This is
+  in terms of the keys and times that you push. Of a chord it speaks of the first key. That none of
+  the others was rolled, and that all were down at once, is proved of the function that makes each
+  decision.
 - **No endless wait.** A call returns a deadline exactly when it's holding a press back. The deadline
-  is later than that call's time, unless that's the largest time there is.
+  is later than that call's time, unless that's the largest time there is. It's within the tap time
+  or the chord time of a press that's held back.
 
 [proofs/rolls.stet](proofs/rolls.stet) also proves the plainest case by itself. With every key up,
-push a roll of two keys that aren't plain modifiers, each down for less than the tap time, and no
-modifier is pressed.
+push a roll of two keys, each down for less than the tap time, and no modifier is pressed. That leaves
+out a plain modifier of layer 0, and one of a layer that the first key turns on just by being pressed.
 
 These are proved of one decision, and only tested of whole sessions:
 
@@ -102,16 +114,18 @@ These are proved of one decision, and only tested of whole sessions:
 The proofs say when a binding may take effect, and not that it must. So it's only tested that a hold
 or a chord is recognized, and on time, that a modifier or a layer covers all the keys pressed under
 it, that a virtual key stays down as long as its real one, and that a chord ends when any of its keys
-comes up. Also only tested: which keymaps are accepted, and which keys count as modifiers, which the
-claims take from the code.
+comes up. Also only tested: that a chord's keys went down within the chord time and stayed together
+long enough, which keymaps are accepted, and which keys count as modifiers, which the claims take
+from the code. Nothing is proved of the daemon.
 
 The tests have examples, random sessions for each rule, and a comparison with a plain version that
-sees the whole session at once. The sessions include `release_all`, early and missed timers, and a
-chord time that's shorter than the tap time, equal or longer. test/hosts.sh tests the C callers under
-sanitizers, and the daemon through pipes. Nothing has been tried on a real keyboard.
+sees the whole session at once. The sessions include a real Shift, `release_all`, early and missed
+timers, and a chord time that's shorter than the tap time, equal or longer. test/hosts.sh tests the C
+callers under sanitizers, and the daemon through pipes. Nothing has been tried on a real keyboard.
 
-Arguments from C are checked at run time. An invalid enum, or a time beyond ±2⁵⁹ µs, aborts. So does
-the count of inputs if it overflows, which takes over 10¹⁶ calls.
+Arguments from C are checked at run time. An invalid enum, a time beyond ±2⁵⁹ µs or a timing beyond
+±2⁶⁰ µs aborts, so don't pass `INT64_MAX` for "never". The count of inputs also aborts if it
+overflows, which takes over 10¹⁶ calls.
 
 The header from `stet release` lists one claim as "not proved": that `every method` keeps the keymap.
 That label is wrong, since `stet prove --list-claims -v` shows it proved of each method. Each export
