@@ -1,27 +1,7 @@
 # Notes
 
 ## Open questions
-- **Does the roll rule still hold when a third key is involved?** Taken as yes. F down, C down, C up,
-  A down, F up, A up, all within the tap time, types "fca" and not Control+C, since F rolled into A.
-  The price is that a quick Control+C is sent when F comes up or its tap time ends, and not as soon
-  as C comes up.
-- **Whose key codes?** Taken as Linux's (evdev). They matter only in telling which keys are modifiers.
-- **Should a letter that doubles as a modifier be able to auto-repeat?** The spec doesn't ask, so it
-  can't: holding it always gives the modifier.
-- **Is it a roll if only the two presses are within the tap time?** Taken as no: the first key has
-  to come up within it too. With 200 ms, F down at 0, C down at 190 and F up at 210 is Control+C.
-  Otherwise a quick shortcut would turn into letters whenever Control was let go first.
-- **Should a hold wait for releases that are delivered late?** Taken as no. Once a call has said that
-  the tap time is over, a key that's still down is held, even if its release then arrives with an
-  earlier time. So a stall upstream of the daemon can turn a roll into a shortcut. A grace period
-  would make that rarer, and every hold slower.
-- **Does the roll rule apply to a key that's given up to a modifier or a layer?** Taken as no, as with
-  a real Shift. So such a layer key, rolled into a key that's Control in its layer and then into C,
-  is Control+C.
-- **Is Caps Lock a modifier?** Taken as yes, since desktops often turn it into Control. The price is
-  that a chord for it, such as both Shifts, has to be held.
-- **Should the daemon make up for steps of the wall clock?** Taken as no: it trusts its input's times.
-  If they go back an hour while F is ambiguous, later keys wait until F comes up.
+None.
 
 ## Rules that must always hold
 1. **No stuck keys.** Every press that's sent gets its one release, even if the layout changes while
@@ -32,13 +12,38 @@
 4. **No endless wait.** While a key is held back, the daemon is told when to call again.
 5. **A late timer changes nothing.** What I type depends on when I pressed the keys, and not on when
    the daemon woke up.
+6. **Letters stay letters.** A key that's pressed in a run never starts a hold or a chord that isn't
+   marked. If no marked binding names it, it's decided as soon as the keys before it are.
 
 ## Other rules
+- A press is in a **run** if the real press just before it typed text, and went down less than the
+  typing time earlier. After a chord, that's its last key's press. What counts is what the earlier
+  press turns out to mean, even if it was still held back when this one came.
+- A press typed text if it came out as a text key, as itself or by any binding, with no modifier on
+  it but Shift. The text keys are codes 2–13, 16–27, 30–41, 43–53 and 57.
+- For a press in a run, the held bindings and the chords that it would start are passed over, in
+  every layer, unless they're marked as working while typing. The mark changes neither precedence
+  nor which keymaps are refused.
+- A press is a **repeat** if the real press just before it was a tap of the same key, which came up
+  less than the repeat time earlier. A tap came out as a key that's no modifier, by neither a hold
+  nor a chord. A repeat can itself be one.
+- For a repeat, the held bindings of that key alone are passed over, even marked ones. Chords aren't.
+  If a press is both a repeat and in a run, both rules apply.
+- A typing time or a repeat time of zero turns its rule off. While it's on, a time that goes backward
+  counts as soon enough.
+- `release_all` ends any run, and any chance of a repeat, for the presses that come after it. An
+  ignored press or release changes neither.
 - "Within" a time means less than it. A key that's down for exactly the tap time is held.
+- It's only a roll if the first key comes up within the tap time. With 200 ms, F down at 0, C down at
+  190 and F up at 210 is Control+C.
+- A roll is still one with a third key inside it. F down, C down, C up, A down, F up, A up, all within
+  the tap time, types "fca". So a quick Control+C is sent when F comes up or its tap time ends.
+- Once a call has made a key a hold, a release that arrives with an earlier time doesn't undo that.
 - A hold with no other key still presses and releases its modifier, so Control+click works.
 - The modifiers are Control, Shift, Alt and Meta on both sides, and Caps Lock, which desktops often
   turn into Control. A real one, or a single key that's bound to one as `pressed`, acts on any key
-  that goes down under it. The roll rule isn't applied to those.
+  that goes down under it. The roll rule isn't applied to those, nor to a single key that's bound to
+  a layer as `pressed`.
 - A letter's release is sent at once, even while a later key is ambiguous, so that it can't
   auto-repeat. A modifier or a layer lasts until the keys that were pressed under it have been sent.
 - If two keys hold one modifier, it stays down until both are up. If two hold one letter, it's typed
@@ -53,9 +58,11 @@
 - `release_all` types whatever was still ambiguous, and doesn't drop it or make a shortcut of it. A
   key that it lets go is only held if it has been down for the tap time.
 - A binding whose effect is layer 0 does nothing, which disables its key.
-- A keymap is refused if a time isn't positive, a binding has no keys or has one twice, two bindings
-  have the same layer, keys and trigger, or a `pressed` chord leads to a modifier. It does if it is
-  one, or turns on a layer from which `pressed` bindings alone reach one.
+- A keymap is refused if the tap time or the chord time isn't positive, the typing time or the repeat
+  time is negative, a binding has no keys or has one twice, two bindings have the same layer, keys
+  and trigger, or a `pressed` chord leads to a modifier. It does if it is one, or turns on a layer
+  from which `pressed` bindings alone reach one.
+- The daemon trusts its input's times, and doesn't make up for steps of the wall clock.
 - The daemon releases its keys and exits at the end of its input, and on any signal that would end it
   but SIGKILL or a crash. After a failed read or a time beyond the library's range, it does so with
   exit code 1.
