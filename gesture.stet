@@ -2,6 +2,7 @@
 
 import ./keymap { Binding, Keymap, Layer, Timing }
 import ./keys { KeyCode, is_modifier }
+import ./typing { Context }
 
 // When an event happened. `order` counts the inputs, since several may have the same time.
 pub data Stamp { order: Size, time: Moment }
@@ -51,11 +52,13 @@ pub spec fn is_deliberate(strokes: [Stroke], tap_time: Duration, now: Moment) ->
   }
 }
 
-// A binding's verdict on the first stroke, which is no unless it has that key and its layer is on.
+// A binding's verdict on the first stroke, which is no unless it has that key, its layer is on and
+// it isn't passed over.
 spec fn verdict_of(
   keymap: Keymap,
   index: Int,
   layers: [Layer],
+  context: Context,
   strokes: [Stroke],
   now: Moment,
 ) -> Verdict {
@@ -65,12 +68,19 @@ spec fn verdict_of(
     return :no
   }
 
+  if context.passes_over(binding) { return :no }
   judge(binding, keymap.timing, strokes, now)
 }
 
 // Decides what the first stroke means. A binding only gets its turn once all those that take
 // precedence have been ruled out.
-pub fn decide(keymap: Keymap, layers: [Layer], strokes: [Stroke], now: Moment) -> Decision {
+pub fn decide(
+  keymap: Keymap,
+  layers: [Layer],
+  context: Context,
+  strokes: [Stroke],
+  now: Moment,
+) -> Decision {
   require not strokes.is_empty()
 
   claim if result is :bound(index) {
@@ -121,12 +131,14 @@ pub fn decide(keymap: Keymap, layers: [Layer], strokes: [Stroke], now: Moment) -
   // The first binding that isn't ruled out gives the answer.
   claim if result is :unbound {
     every index in 0..keymap.bindings.size {
-      verdict_of(keymap, index, layers, strokes, now) == :no
+      verdict_of(keymap, index, layers, context, strokes, now) == :no
     }
   } else {
     any index in 0..keymap.bindings.size {
-      (every earlier in 0..index { verdict_of(keymap, earlier, layers, strokes, now) == :no })
-        and match verdict_of(keymap, index, layers, strokes, now) {
+      (every earlier in 0..index {
+        verdict_of(keymap, earlier, layers, context, strokes, now) == :no
+      })
+        and match verdict_of(keymap, index, layers, context, strokes, now) {
           :yes => result is :bound(chosen) and chosen == index
           :unknown_until(deadline) => result == :wait_until(deadline)
           :no => false
@@ -135,10 +147,13 @@ pub fn decide(keymap: Keymap, layers: [Layer], strokes: [Stroke], now: Moment) -
   }
 
   for index, binding in keymap.bindings {
-    invariant every earlier in 0..index { verdict_of(keymap, earlier, layers, strokes, now) == :no }
+    invariant every earlier in 0..index {
+      verdict_of(keymap, earlier, layers, context, strokes, now) == :no
+    }
 
     if not binding.keys.has(strokes[0].key) { continue }
     if binding.layer != 0 and not layers.has(binding.layer) { continue }
+    if context.passes_over(binding) { continue }
 
     match judge(binding, keymap.timing, strokes, now) {
       :yes => return :bound(index)
@@ -155,21 +170,22 @@ pub fn decide(keymap: Keymap, layers: [Layer], strokes: [Stroke], now: Moment) -
 pub proof fn time_only_ends_waits(
   keymap: Keymap,
   layers: [Layer],
+  context: Context,
   strokes: [Stroke],
   now: Moment,
   later: Moment,
 ) {
   require not strokes.is_empty() and now <= later
 
-  spec answer = decide(keymap, layers, strokes, now)
+  spec answer = decide(keymap, layers, context, strokes, now)
   claim (answer is :wait_until(deadline) and deadline <= later)
-    or decide(keymap, layers, strokes, later) == answer
+    or decide(keymap, layers, context, strokes, later) == answer
 
   prove every index in 0..keymap.bindings.size {
-    (verdict_of(keymap, index, layers, strokes, now) is :unknown_until(deadline)
+    (verdict_of(keymap, index, layers, context, strokes, now) is :unknown_until(deadline)
         and deadline <= later)
-      or verdict_of(keymap, index, layers, strokes, later)
-        == verdict_of(keymap, index, layers, strokes, now)
+      or verdict_of(keymap, index, layers, context, strokes, later)
+        == verdict_of(keymap, index, layers, context, strokes, now)
   }
 }
 

@@ -19,6 +19,9 @@ pub data Binding {
   keys: List<KeyCode>,
   trigger: Trigger = :pressed,
   effect: Effect,
+
+  // Marks a hold or a chord that a press can start even in a run of typing.
+  works_while_typing: Bool = false,
 }
 
 pub data Timing {
@@ -27,6 +30,10 @@ pub data Timing {
 
   // A chord's keys go down within this time, and then stay down together for as long. Try 40 ms.
   chord_time: Duration,
+
+  // A press that comes within this time of one that typed text is in a run, and starts no hold or
+  // chord unless that's marked `works_while_typing`. Try 150 ms. Zero turns this off.
+  typing_time: Duration = 0s,
 }
 
 // Each number is the index of the binding that's at fault.
@@ -40,7 +47,7 @@ pub type BadKeymap =
 BadKeymap is Shown {
   fn text(self) -> Text {
     match self {
-      :bad_timing => "a time in the timing isn't positive"
+      :bad_timing => "a time in the timing is negative, or the tap time or the chord time is zero"
       :no_keys(index) => "binding {index} has no keys"
       :repeated_key(index) => "binding {index} has a key twice"
       :duplicate(index) => "binding {index} has the same layer, keys and trigger as an earlier one"
@@ -98,6 +105,7 @@ pub fn Keymap.new(bindings: [Binding], timing: Timing) -> Keymap fails BadKeymap
   }
 
   if timing.tap_time <= 0s or timing.chord_time <= 0s { fail :bad_timing }
+  if timing.typing_time < 0s { fail :bad_timing }
 
   modifier_layers = find_modifier_layers(bindings)
   var seen = Set<(Layer, List<KeyCode>, Trigger)>()

@@ -5,6 +5,11 @@ test "both times have to be positive" {
   expect Keymap.new([], Timing { ..timing, chord_time: each(0s, -1ms) }) fails :bad_timing
 }
 
+test "the typing time may be zero, but not negative" {
+  expect Keymap.new([], Timing { ..timing, typing_time: each(0s, 1us, 24h) }) succeeds
+  expect Keymap.new([], Timing { ..timing, typing_time: -1us }) fails :bad_timing
+}
+
 test "any positive times will do" {
   expect Keymap.new([], Timing { tap_time: each(1us, 24h), chord_time: each(1us, 24h) }) succeeds
 }
@@ -14,6 +19,14 @@ test "a key can't be bound twice the same way in one layer" {
   expect Keymap.new([binding, Binding { ..binding, effect: :key(2) }], timing) fails :duplicate(1)
   expect Keymap.new([binding, Binding { ..binding, layer: 1 }], timing) succeeds
   expect Keymap.new([binding, Binding { ..binding, trigger: :held }], timing) succeeds
+}
+
+test "the mark doesn't change which keymaps are refused" {
+  chord = Binding { keys: [30, 31], effect: :key(1) }
+  marked = Binding { ..chord, works_while_typing: true }
+  expect Keymap.new([marked, Binding { ..marked, keys: [30] }], timing) succeeds
+  expect Keymap.new([chord, marked], timing) fails :duplicate(1)
+  expect Keymap.new([Binding { ..marked, effect: :key(29) }], timing) fails :chord_needs_hold(0)
 }
 
 test "a chord is a set of keys" {
@@ -98,7 +111,7 @@ test "each refusal says what's wrong, and where" {
     :chord_needs_hold(4),
   ]
   expect problems.map(problem => "{problem}") == [
-    "a time in the timing isn't positive",
+    "a time in the timing is negative, or the tap time or the chord time is zero",
     "binding 1 has no keys",
     "binding 2 has a key twice",
     "binding 3 has the same layer, keys and trigger as an earlier one",

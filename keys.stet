@@ -15,3 +15,15 @@ pub table is_modifier(key: KeyCode) -> Bool {
   58         => true  // Caps Lock, which desktops often turn into Control
   else       => false
 }
+
+pub fn is_shift(key: KeyCode) -> Bool { key == 42 or key == 54 }
+
+// Whether a key types a letter, a digit, punctuation or a space.
+pub table is_text(key: KeyCode) -> Bool {
+  2..=13  => true  // 1 to =
+  16..=27 => true  // Q to ]
+  30..=41 => true  // A to `
+  43..=53 => true  // \ to /
+  57      => true  // Space
+  else    => false
+}

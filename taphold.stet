@@ -14,6 +14,7 @@ import ./history {
 }
 import ./keymap { Keymap }
 import ./keys
+import ./typing { Previous }
 import ./virtual_keyboard { VirtualKeyboard, is_down_after, letters }
 
 pub type KeyCode = keys.KeyCode
@@ -56,6 +57,9 @@ pub type Resolver {
   waiting: List<Stroke> = [],
   active: List<Active> = [],
   keyboard: VirtualKeyboard = VirtualKeyboard.new(),
+
+  // The press just before the next one to be decided, unless `release_all` came between them.
+  previous: Previous? = none,
 
   // All that has ever been active, oldest first.
   decided: ProofOnly<List<Active>> = proof_only([]),
@@ -263,7 +267,7 @@ export fn Resolver.advance(edit self, now: Moment) -> Output {
 
 // Lets go of every real key at once. Call this before you exit, and when a keyboard is unplugged
 // or has dropped events. The keys count as down until `now`, so after a loss, pass the last time
-// that you knew them to be. The resolver can still be used afterward.
+// that you knew them to be. The resolver can still be used afterward, as if nothing had been typed.
 export fn Resolver.release_all(edit self, now: Moment) -> Output {
   // **No stuck keys.**
   claim @keyboard.sent == old @keyboard.sent + result.events and @has_no_stuck_keys()
@@ -285,7 +289,11 @@ export fn Resolver.release_all(edit self, now: Moment) -> Output {
   _ = @settle(now)  // The caller may have missed a deadline.
 
   @record_release_all(now)
-  @advance(now)
+  output = @advance(now)
+
+  // This comes last, since deciding the keys that were held back uses and sets it.
+  @previous = none
+  output
 }
 
 fn Resolver.record_tick(edit self, time: Moment) {
@@ -363,7 +371,8 @@ fn Resolver.settle(edit self, now: Moment) -> Moment? {
       history.a_deliberate_stroke_is_held(@inputs, @waiting, @keymap.timing.tap_time, now)
     }
 
-    match gesture.decide(@keymap, @held_layers(), @waiting, now) {
+    context = typing.context_of(@waiting[0], @previous, @keymap.timing)
+    match gesture.decide(@keymap, @held_layers(), context, @waiting, now) {
       :bound(index) => @start(@keymap.bindings[index].keys.size, @keymap.bindings[index].effect)
       :unbound => @start(1, :key(@waiting[0].key))
       :wait_until(deadline) => return deadline
@@ -396,6 +405,11 @@ fn Resolver.start(edit self, count: Size, effect: Effect) {
     effect,
     release,
     press: proof_only(press),
+  }
+
+  @previous = Previous {
+    stroke: strokes[count - 1],
+    typed_text: typing.types_text(effect, @keyboard.down),
   }
 
   @decided = proof_only(@decided + [active])

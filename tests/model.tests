@@ -3,8 +3,8 @@
 import random
 import taphold { Binding, Effect, KeyCode, KeyEvent, Timing }
 import ./sessions {
-  Input, any_effects, gaps, modifiers, outputs_of, pick, presses_in, random_keymap, random_session,
-  run, timings,
+  Input, any_effects, gaps, letters, modifiers, outputs_of, presses_in, random_keymap,
+  random_session, random_timing, run,
 }
 
 // What an application gets: a key, and the modifiers that were down before it.
@@ -41,16 +41,33 @@ fn matches(binding: Binding, timing: Timing, spans: [Span], inputs: [Input]) -> 
     or (inputs[up].action != :unplug and not inner.is_empty() and inner.all(span => span.up < up))
 }
 
+fn is_plain(binding: Binding) -> Bool { binding.keys.size == 1 and binding.trigger == :pressed }
+
+// Whether the input at `to` is soon enough after the one at `from`, with no unplugging between.
+fn is_soon(inputs: [Input], from: Int, to: Int, limit: Duration) -> Bool {
+  limit != 0s
+    and inputs[to].time < inputs[from].time + limit
+    and not inputs[from..to].any(input => input.action == :unplug)
+}
+
 // Returns what each key or chord meant, in the order they were pressed.
 fn meanings(bindings: [Binding], timing: Timing, inputs: [Input]) -> List<Held> {
   var spans = spans_of(inputs), held = List<Held>()
+  var last_text: Span? = none
   while spans.first() is some(first) {
+    is_in_run =
+      last_text is some(text) and is_soon(inputs, text.down, first.down, timing.typing_time)
     effects = held.filter(each => each.up > first.down).map(each => each.effect)
     candidates = bindings
       .filter(binding => binding.layer == 0 or effects.has(:layer(binding.layer)))
+      .filter(binding => not is_in_run or binding.works_while_typing or is_plain(binding))
       .filter(binding => matches(binding, timing, spans, inputs))
     best = candidates.max_by(each => (each.keys.size, each.layer, each.trigger == :held))
       else Binding { keys: [first.key], effect: :key(first.key) }
+
+    // In these sessions, the letters are the only text, and Control is the only modifier but Shift.
+    is_text = letters.any(letter => best.effect == :key(letter)) and not effects.has(:key(29))
+    last_text = if is_text { spans[best.keys.size - 1] } else { none }
 
     held.push(Held { effect: best.effect, down: first.down, up: first_up(spans[..best.keys.size]) })
     spans.remove_range(0, best.keys.size)
@@ -95,7 +112,7 @@ fn keypresses_in(events: [KeyEvent]) -> List<Keypress> {
 data Trial { timing: Timing, bindings: List<Binding>, inputs: List<Input> }
 
 fn random_trial(edit rng: random.Rng) -> Trial {
-  timing = pick(edit rng, timings)
+  timing = random_timing(edit rng)
   steps = gaps(timing)
   bindings = random_keymap(edit rng, any_effects)
   inputs = random_session(edit rng, steps[..4 + rng.below(steps.size - 3)])  // Some are all fast.
@@ -104,7 +121,7 @@ fn random_trial(edit rng: random.Rng) -> Trial {
 
 test "applications get the keys and modifiers that hindsight says" (seed: Int) {
   var rng = random.new(seed)
-  for _ in 0..40 {
+  for _ in 0..80 {
     Trial { timing, bindings, inputs } = random_trial(edit rng)
     sent = run(bindings, timing, inputs, :punctual)
     expect keypresses_in(sent) == expected_keypresses(meanings(bindings, timing, inputs))
@@ -113,7 +130,7 @@ test "applications get the keys and modifiers that hindsight says" (seed: Int) {
 
 test "a virtual key is down for as long as hindsight says" (seed: Int) {
   var rng = random.new(seed)
-  for _ in 0..40 {
+  for _ in 0..80 {
     Trial { timing, bindings, inputs } = random_trial(edit rng)
     held = meanings(bindings, timing, inputs)
     var down = Set<KeyCode>()

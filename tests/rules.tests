@@ -4,7 +4,7 @@ import random
 import taphold { Binding, KeyCode, KeyEvent, Timing }
 import ./sessions {
   Input, any_effects, gaps, letters, modes, modifiers, pick, presses_in, random_keymap,
-  random_session, run, timings,
+  random_session, random_timing, run,
 }
 
 fn typed(events: [KeyEvent]) -> List<KeyCode> {
@@ -17,8 +17,8 @@ fn pressed_letters(inputs: [Input]) -> List<KeyCode> {
 
 test "every press gets one release, even if time goes backward" (seed: Int) {
   var rng = random.new(seed)
-  for _ in 0..40 {
-    timing = pick(edit rng, timings)
+  for _ in 0..80 {
+    timing = random_timing(edit rng)
     bindings = random_keymap(edit rng, any_effects)
     inputs = random_session(edit rng, gaps(timing) + [-250ms])
     var down = Set<KeyCode>()
@@ -33,8 +33,8 @@ test "every press gets one release, even if time goes backward" (seed: Int) {
 // Letters that double as modifiers and layers may be missing, but nothing else may differ.
 test "letters come out in the order they were pressed" (seed: Int) {
   var rng = random.new(seed)
-  for _ in 0..40 {
-    timing = pick(edit rng, timings)
+  for _ in 0..80 {
+    timing = random_timing(edit rng)
     bindings = random_keymap(edit rng, [])
     inputs = random_session(edit rng, gaps(timing))
     pressed = pressed_letters(inputs)
@@ -76,8 +76,8 @@ fn rolling_session(edit rng: random.Rng, timing: Timing) -> List<Input> {
 
 test "rolled typing gives exactly its letters, and no modifier" (seed: Int) {
   var rng = random.new(seed)
-  for _ in 0..40 {
-    timing = pick(edit rng, timings)
+  for _ in 0..80 {
+    timing = random_timing(edit rng)
     inputs = rolling_session(edit rng, timing)
     sent = run(random_keymap(edit rng, []), timing, inputs, :punctual)
     expect typed(sent) == pressed_letters(inputs)
@@ -95,8 +95,8 @@ fn dedicates_key(binding: Binding) -> Bool {
 
 test "rolled typing presses no modifier, even where it's taken for a chord" (seed: Int) {
   var rng = random.new(seed)
-  for _ in 0..40 {
-    timing = pick(edit rng, timings)
+  for _ in 0..80 {
+    timing = random_timing(edit rng)
     bindings = random_keymap(edit rng, any_effects).filter(binding => not dedicates_key(binding))
     sent = run(bindings, timing, rolling_session(edit rng, timing), :punctual)
     expect not sent.any(event => modifiers.has(event.key))
@@ -105,8 +105,8 @@ test "rolled typing presses no modifier, even where it's taken for a chord" (see
 
 test "an early or missed timer changes nothing" (seed: Int) {
   var rng = random.new(seed)
-  for _ in 0..40 {
-    timing = pick(edit rng, timings)
+  for _ in 0..80 {
+    timing = random_timing(edit rng)
     bindings = random_keymap(edit rng, any_effects)
     inputs = random_session(edit rng, gaps(timing))
     sent = run(bindings, timing, inputs, :punctual)

@@ -12,15 +12,25 @@ pub const modes: List<Effect> = [:key(29), :key(42), :layer(1), :layer(2), :laye
 pub const any_effects: List<Effect> = modes + [:key(30), :key(31), :key(1), :layer(0)]
 
 // The chord time may be shorter than the tap time, longer or the same.
-pub const timings: List<Timing> = [
+const timings: List<Timing> = [
   typist.timing,
   typist.slow_chords,
   Timing { tap_time: 40ms, chord_time: 40ms },
 ]
 
-// Returns pauses between events, shortest first, with some on each side of both times.
+pub fn random_timing(edit rng: random.Rng) -> Timing {
+  var timing = pick(edit rng, timings)
+  if rng.below(2) == 0 { return timing }
+
+  timing.typing_time = pick(edit rng, [0ms, 20ms, 40ms, 150ms, 300ms])
+  timing
+}
+
+// Returns pauses between events, shortest first, with some on each side of every time that's set.
 pub fn gaps(timing: Timing) -> List<Duration> {
-  around = [timing.chord_time, timing.tap_time].flat_map(time => [time - 1ms, time - 1us, time])
+  around = [timing.chord_time, timing.tap_time, timing.typing_time]
+    .filter(time => time > 0s)
+    .flat_map(time => [time - 1ms, time - 1us, time])
   (around + [0ms, 0ms, 1us, 1ms, 10ms, 20ms, 2 * timing.chord_time]).sorted()
 }
 
@@ -51,12 +61,13 @@ pub fn random_keymap(edit rng: random.Rng, pressed_effects: [Effect]) -> List<Bi
     keys.truncate(pick(edit rng, [1, 1, 1, 1, 2, 2, 2, 3, 4]))
     if rng.below(10) == 0 { keys[0] = real_shift }
     layer = pick(edit rng, [u8(0), 0, 0, 1, 2, 255])
-    binding = if pressed_effects.is_empty() or rng.below(2) == 0 {
+    var binding = if pressed_effects.is_empty() or rng.below(2) == 0 {
       Binding { layer, keys, trigger: :held, effect: pick(edit rng, modes) }
     } else {
       Binding { layer, keys, effect: pick(edit rng, pressed_effects) }
     }
 
+    binding.works_while_typing = rng.below(3) == 0
     _ = Resolver.new(bindings + [binding], typist.timing) catch _ { continue }
     bindings.push(binding)
   }

@@ -7,8 +7,37 @@ import taphold { Binding, KeyCode, KeyEvent, Output, Resolver, Timing }
 pub const timing = Timing { tap_time: 200ms, chord_time: 40ms }
 pub const slow_chords = Timing { tap_time: 30ms, chord_time: 80ms }
 
+// These two are the same as in hosts/c/daemon.c.
+pub const daemon_timing = Timing { ..timing, typing_time: 150ms }
+
+pub const daemon_keymap: List<Binding> = [
+  Binding { keys: [code("f")], trigger: :held, effect: :key(code("ctrl")) },
+  Binding { keys: [code("j")], trigger: :held, effect: :key(code("rctrl")) },
+  Binding {
+    keys: [code("d")],
+    trigger: :held,
+    effect: :key(code("shift")),
+    works_while_typing: true,
+  },
+  Binding {
+    keys: [code("k")],
+    trigger: :held,
+    effect: :key(code("rshift")),
+    works_while_typing: true,
+  },
+  Binding { keys: [code("s"), code("d")], trigger: :held, effect: :key(code("alt")) },
+  Binding { keys: [code("j"), code("k")], effect: :key(code("esc")), works_while_typing: true },
+  Binding { keys: [code("space")], trigger: :held, effect: :layer(1) },
+  Binding { layer: 1, keys: [code("h")], effect: :key(code("left")) },
+  Binding { layer: 1, keys: [code("j")], effect: :key(code("down")) },
+  Binding { layer: 1, keys: [code("k")], effect: :key(code("up")) },
+  Binding { layer: 1, keys: [code("l")], effect: :key(code("right")) },
+]
+
 const codes: Map<Text, KeyCode> = Map.of_pairs([
   ("esc", 1),
+  ("t", 20),
+  ("i", 23),
   ("ctrl", 29),
   ("a", 30),
   ("s", 31),
@@ -20,11 +49,16 @@ const codes: Map<Text, KeyCode> = Map.of_pairs([
   ("l", 38),
   ("shift", 42),
   ("c", 46),
+  ("v", 47),
+  ("rshift", 54),
   ("alt", 56),
   ("space", 57),
   ("caps", 58),
+  ("rctrl", 97),
   ("home", 102),
+  ("up", 103),
   ("left", 105),
+  ("right", 106),
   ("down", 108),
 ])
 
@@ -93,4 +127,9 @@ pub fn play(bindings: [Binding], script: Str, times: Timing = timing) -> Text {
   }
 
   daemon.words.join(" ")
+}
+
+// Plays a script with the daemon's timing, and its keymap along with any `extra` bindings.
+pub fn play_daemon(script: Str, extra: [Binding] = []) -> Text {
+  play(daemon_keymap + extra, script, daemon_timing)
 }

@@ -1,0 +1,36 @@
+// What has just been typed can settle a press that would otherwise be ambiguous.
+
+import ./gesture { Stroke }
+import ./keymap { Binding, Effect, Timing }
+import ./keys { KeyCode, is_modifier, is_shift, is_text }
+
+// A real press, and what it turned out to mean. Of a chord, it's the last key's.
+pub data Previous { stroke: Stroke, typed_text: Bool }
+
+// How a press follows on from the one just before it.
+pub data Context { is_in_run: Bool = false }
+
+// Whether an effect types text while these virtual keys are down.
+pub fn types_text(effect: Effect, down: [KeyCode]) -> Bool {
+  effect is :key(key)
+    and is_text(key)
+    and down.all(other => is_shift(other) or not is_modifier(other))
+}
+
+pub fn context_of(stroke: Stroke, previous: Previous?, timing: Timing) -> Context {
+  before = previous else return Context {}
+  Context {
+    is_in_run: before.typed_text
+      and is_within(stroke.press.time - before.stroke.press.time, timing.typing_time),
+  }
+}
+
+// A limit of zero turns its rule off, even for a time that has gone backward.
+fn is_within(gap: Duration, limit: Duration) -> Bool { limit > 0s and gap < limit }
+
+// Whether the press is kept from starting this binding.
+pub fn Context.passes_over(self, binding: Binding) -> Bool {
+  @is_in_run
+    and not binding.works_while_typing
+    and (binding.trigger == :held or binding.keys.size > 1)
+}
