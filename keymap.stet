@@ -34,6 +34,10 @@ pub data Timing {
   // A press that comes within this time of one that typed text is in a run, and starts no hold or
   // chord unless that's marked `works_while_typing`. Try 150 ms. Zero turns this off.
   typing_time: Duration = 0s,
+
+  // A key that's pressed again within this time of coming up from a tap isn't a hold, so its letter
+  // stays down and auto-repeats. Try 120 ms. Zero turns this off.
+  repeat_time: Duration = 0s,
 }
 
 // Each number is the index of the binding that's at fault.
@@ -105,7 +109,7 @@ pub fn Keymap.new(bindings: [Binding], timing: Timing) -> Keymap fails BadKeymap
   }
 
   if timing.tap_time <= 0s or timing.chord_time <= 0s { fail :bad_timing }
-  if timing.typing_time < 0s { fail :bad_timing }
+  if timing.typing_time < 0s or timing.repeat_time < 0s { fail :bad_timing }
 
   modifier_layers = find_modifier_layers(bindings)
   var seen = Set<(Layer, List<KeyCode>, Trigger)>()

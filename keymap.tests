@@ -5,9 +5,11 @@ test "both times have to be positive" {
   expect Keymap.new([], Timing { ..timing, chord_time: each(0s, -1ms) }) fails :bad_timing
 }
 
-test "the typing time may be zero, but not negative" {
+test "the typing time and the repeat time may be zero, but not negative" {
   expect Keymap.new([], Timing { ..timing, typing_time: each(0s, 1us, 24h) }) succeeds
   expect Keymap.new([], Timing { ..timing, typing_time: -1us }) fails :bad_timing
+  expect Keymap.new([], Timing { ..timing, repeat_time: each(0s, 1us, 24h) }) succeeds
+  expect Keymap.new([], Timing { ..timing, repeat_time: -1us }) fails :bad_timing
 }
 
 test "any positive times will do" {

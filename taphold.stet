@@ -321,6 +321,12 @@ fn Resolver.record_release(edit self, key: KeyCode, time: Moment) {
     if active.keys.has(key) and active.release is none { active.release = stamp }
   }
 
+  if edit @previous is some(previous)
+      and previous.stroke.key == key
+      and previous.stroke.release is none {
+    previous.stroke.release = stamp
+  }
+
   @real_down.swap_remove(key)
   @inputs = proof_only(@inputs + [Input { action: :release(key), time }])
   @input_count += 1
@@ -373,8 +379,12 @@ fn Resolver.settle(edit self, now: Moment) -> Moment? {
 
     context = typing.context_of(@waiting[0], @previous, @keymap.timing)
     match gesture.decide(@keymap, @held_layers(), context, @waiting, now) {
-      :bound(index) => @start(@keymap.bindings[index].keys.size, @keymap.bindings[index].effect)
-      :unbound => @start(1, :key(@waiting[0].key))
+      :bound(index) => @start(
+        @keymap.bindings[index].keys.size,
+        @keymap.bindings[index].trigger,
+        @keymap.bindings[index].effect,
+      )
+      :unbound => @start(1, :pressed, :key(@waiting[0].key))
       :wait_until(deadline) => return deadline
     }
   }
@@ -385,7 +395,7 @@ fn Resolver.held_layers(self) -> List<Layer> {
 }
 
 // Gives the first `count` waiting strokes their meaning.
-fn Resolver.start(edit self, count: Size, effect: Effect) {
+fn Resolver.start(edit self, count: Size, trigger: Trigger, effect: Effect) {
   require 1 <= count <= @waiting.size
   proved require @keymap.allows(@waiting[..count].map(stroke => stroke.key), effect)
   proved require may_mean(@keymap, @inputs, @waiting[0].press.order, effect)
@@ -410,6 +420,7 @@ fn Resolver.start(edit self, count: Size, effect: Effect) {
   @previous = Previous {
     stroke: strokes[count - 1],
     typed_text: typing.types_text(effect, @keyboard.down),
+    was_tap: typing.is_tap(count, trigger, effect),
   }
 
   @decided = proof_only(@decided + [active])

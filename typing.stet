@@ -1,14 +1,14 @@
 // What has just been typed can settle a press that would otherwise be ambiguous.
 
 import ./gesture { Stroke }
-import ./keymap { Binding, Effect, Timing }
+import ./keymap { Binding, Effect, Timing, Trigger }
 import ./keys { KeyCode, is_modifier, is_shift, is_text }
 
 // A real press, and what it turned out to mean. Of a chord, it's the last key's.
-pub data Previous { stroke: Stroke, typed_text: Bool }
+pub data Previous { stroke: Stroke, typed_text: Bool, was_tap: Bool }
 
 // How a press follows on from the one just before it.
-pub data Context { is_in_run: Bool = false }
+pub data Context { is_in_run: Bool = false, is_repeat: Bool = false }
 
 // Whether an effect types text while these virtual keys are down.
 pub fn types_text(effect: Effect, down: [KeyCode]) -> Bool {
@@ -17,11 +17,20 @@ pub fn types_text(effect: Effect, down: [KeyCode]) -> Bool {
     and down.all(other => is_shift(other) or not is_modifier(other))
 }
 
+// Whether this many keys, with this trigger and effect, are a tap that the next press can repeat.
+pub fn is_tap(key_count: Size, trigger: Trigger, effect: Effect) -> Bool {
+  key_count == 1 and trigger == :pressed and effect is :key(key) and not is_modifier(key)
+}
+
 pub fn context_of(stroke: Stroke, previous: Previous?, timing: Timing) -> Context {
   before = previous else return Context {}
   Context {
     is_in_run: before.typed_text
       and is_within(stroke.press.time - before.stroke.press.time, timing.typing_time),
+    is_repeat: before.was_tap
+      and before.stroke.key == stroke.key
+      and before.stroke.release is some(up)
+      and is_within(stroke.press.time - up.time, timing.repeat_time),
   }
 }
 
@@ -30,6 +39,8 @@ fn is_within(gap: Duration, limit: Duration) -> Bool { limit > 0s and gap < limi
 
 // Whether the press is kept from starting this binding.
 pub fn Context.passes_over(self, binding: Binding) -> Bool {
+  if @is_repeat and binding.trigger == :held and binding.keys.size == 1 { return true }
+
   @is_in_run
     and not binding.works_while_typing
     and (binding.trigger == :held or binding.keys.size > 1)

@@ -53,14 +53,19 @@ fn is_soon(inputs: [Input], from: Int, to: Int, limit: Duration) -> Bool {
 // Returns what each key or chord meant, in the order they were pressed.
 fn meanings(bindings: [Binding], timing: Timing, inputs: [Input]) -> List<Held> {
   var spans = spans_of(inputs), held = List<Held>()
-  var last_text: Span? = none
+  var last_text: Span? = none, last_tap: Span? = none
   while spans.first() is some(first) {
     is_in_run =
       last_text is some(text) and is_soon(inputs, text.down, first.down, timing.typing_time)
+    is_repeat = last_tap is some(tap)
+      and tap.key == first.key
+      and is_soon(inputs, tap.up, first.down, timing.repeat_time)
+
     effects = held.filter(each => each.up > first.down).map(each => each.effect)
     candidates = bindings
       .filter(binding => binding.layer == 0 or effects.has(:layer(binding.layer)))
       .filter(binding => not is_in_run or binding.works_while_typing or is_plain(binding))
+      .filter(binding => not is_repeat or binding.keys != [first.key] or is_plain(binding))
       .filter(binding => matches(binding, timing, spans, inputs))
     best = candidates.max_by(each => (each.keys.size, each.layer, each.trigger == :held))
       else Binding { keys: [first.key], effect: :key(first.key) }
@@ -68,6 +73,8 @@ fn meanings(bindings: [Binding], timing: Timing, inputs: [Input]) -> List<Held> 
     // In these sessions, the letters are the only text, and Control is the only modifier but Shift.
     is_text = letters.any(letter => best.effect == :key(letter)) and not effects.has(:key(29))
     last_text = if is_text { spans[best.keys.size - 1] } else { none }
+    is_tap = is_plain(best) and best.effect is :key(key) and not modifiers.has(key)
+    last_tap = if is_tap { first } else { none }
 
     held.push(Held { effect: best.effect, down: first.down, up: first_up(spans[..best.keys.size]) })
     spans.remove_range(0, best.keys.size)

@@ -23,12 +23,13 @@ pub fn random_timing(edit rng: random.Rng) -> Timing {
   if rng.below(2) == 0 { return timing }
 
   timing.typing_time = pick(edit rng, [0ms, 20ms, 40ms, 150ms, 300ms])
+  timing.repeat_time = pick(edit rng, [0ms, 20ms, 40ms, 120ms, 300ms])
   timing
 }
 
 // Returns pauses between events, shortest first, with some on each side of every time that's set.
 pub fn gaps(timing: Timing) -> List<Duration> {
-  around = [timing.chord_time, timing.tap_time, timing.typing_time]
+  around = [timing.chord_time, timing.tap_time, timing.typing_time, timing.repeat_time]
     .filter(time => time > 0s)
     .flat_map(time => [time - 1ms, time - 1us, time])
   (around + [0ms, 0ms, 1us, 1ms, 10ms, 20ms, 2 * timing.chord_time]).sorted()

@@ -8,7 +8,7 @@ pub const timing = Timing { tap_time: 200ms, chord_time: 40ms }
 pub const slow_chords = Timing { tap_time: 30ms, chord_time: 80ms }
 
 // These two are the same as in hosts/c/daemon.c.
-pub const daemon_timing = Timing { ..timing, typing_time: 150ms }
+pub const daemon_timing = Timing { ..timing, typing_time: 150ms, repeat_time: 120ms }
 
 pub const daemon_keymap: List<Binding> = [
   Binding { keys: [code("f")], trigger: :held, effect: :key(code("ctrl")) },
