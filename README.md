@@ -74,6 +74,36 @@ key stands for itself.
 A fast roll can look just like a pressed chord. So a keymap is refused if one is a modifier, or turns
 on a layer where a modifier can be reached with no hold. Make that chord held.
 
+## Keep letters as letters while typing
+
+Two more times let what you've just typed settle a key. Each is off if it's zero or left out, and a
+negative one is refused. The daemon uses these, and marks its two Shifts and its Escape.
+
+```c
+taphold_Binding keymap[] = {
+    HELD(0, SEND(KEY_LEFTCTRL), KEY_F),              // Control needs a pause after typing.
+    MARKED_HELD(0, SEND(KEY_LEFTSHIFT), KEY_D),      // Shift and Escape don't, since these
+    MARKED_PRESSED(0, SEND(KEY_ESC), KEY_J, KEY_K),  // macros set `works_while_typing`.
+};
+taphold_Timing timing = {
+    .tap_time = MS(200), .chord_time = MS(40), .typing_time = MS(150), .repeat_time = MS(120)};
+```
+
+| A press is | If the press just before it | Then it passes over |
+|-|-|-|
+| In a run | Typed text, and went down less than the typing time earlier | The holds and chords that aren't marked |
+| A repeat | Was a tap of the same key, and came up less than the repeat time earlier | The holds of that key alone, even marked ones |
+
+The bindings that remain decide as above. So in the middle of a sentence F is typed at once, and if
+you tap D and press it again, its letter stays down for the desktop to repeat. Text is a letter, a
+digit, punctuation or a space, with no modifier but Shift. Anything else ends a run, such as Enter,
+the keypad, an arrow, a modifier or Control+C. [NOTES.md](NOTES.md) has the exact rules.
+
+**The price is that an unmarked shortcut begun too soon after typing comes out as letters.** Hold F
+for Control+C within 150 ms of your last letter, and you get "fc". Pause first, or mark the binding,
+whose key is then held back in a run as at any other time. Likewise, D held for Shift straight after
+typing a "d" repeats the letter.
+
 ## What's proved, and what's tested
 
 These are proved of `push`, `advance` and `release_all`, for every keymap and every sequence of

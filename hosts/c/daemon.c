@@ -30,10 +30,10 @@ static taphold_Resolver new_resolver(void) {
   taphold_Binding keymap[] = {
       HELD(0, SEND(KEY_LEFTCTRL), KEY_F),
       HELD(0, SEND(KEY_RIGHTCTRL), KEY_J),
-      HELD(0, SEND(KEY_LEFTSHIFT), KEY_D),
-      HELD(0, SEND(KEY_RIGHTSHIFT), KEY_K),
+      MARKED_HELD(0, SEND(KEY_LEFTSHIFT), KEY_D),
+      MARKED_HELD(0, SEND(KEY_RIGHTSHIFT), KEY_K),
       HELD(0, SEND(KEY_LEFTALT), KEY_S, KEY_D),
-      PRESSED(0, SEND(KEY_ESC), KEY_J, KEY_K),
+      MARKED_PRESSED(0, SEND(KEY_ESC), KEY_J, KEY_K),
 
       HELD(0, LAYER(1), KEY_SPACE),
       PRESSED(1, SEND(KEY_LEFT), KEY_H),
@@ -41,7 +41,8 @@ static taphold_Resolver new_resolver(void) {
       PRESSED(1, SEND(KEY_UP), KEY_K),
       PRESSED(1, SEND(KEY_RIGHT), KEY_L),
   };
-  taphold_Timing timing = {.tap_time = MS(200), .chord_time = MS(40)};
+  taphold_Timing timing = {
+      .tap_time = MS(200), .chord_time = MS(40), .typing_time = MS(150), .repeat_time = MS(120)};
 
   taphold_ResolverOrBadKeymap made =
       taphold_Resolver_new((taphold_BindingSlice){keymap, COUNT(keymap)}, &timing);

@@ -245,6 +245,44 @@ static void test_typing_is_kept_wherever_input_is_lost(const char *program) {
   }
 }
 
+// Taps a key from 0 to 60 ms. Then presses `first` at `ms`, with `second` unless that's 0, and keeps
+// them down for a second. Returns the first key that comes out after the tap.
+static int hold_after_tap(const char *program, int tapped, int ms, int first, int second) {
+  struct child child = start(program);
+  begin_backlog(child);
+  put(child, 0, EV_KEY, tapped, DOWN);
+  put(child, 60, EV_KEY, tapped, UP);
+  put(child, ms, EV_KEY, first, DOWN);
+  if (second) put(child, ms, EV_KEY, second, DOWN);
+  put(child, ms + 1000, EV_KEY, first, UP);
+  end_backlog(child);
+
+  assert(next_press(child) == tapped);
+  int meaning = next_press(child);
+  while (next_press(child) != KEY_RESERVED) continue;
+  expect_exit(child, 0);
+  return meaning;
+}
+
+static void test_only_shift_and_escape_work_while_typing(const char *program) {
+  const struct { int first, second, in_run, after_pause; } cases[] = {
+      {KEY_F, 0, KEY_F, KEY_LEFTCTRL},          {KEY_J, 0, KEY_J, KEY_RIGHTCTRL},
+      {KEY_S, KEY_D, KEY_S, KEY_LEFTALT},       {KEY_SPACE, KEY_H, KEY_SPACE, KEY_LEFT},
+      {KEY_D, 0, KEY_LEFTSHIFT, KEY_LEFTSHIFT}, {KEY_K, 0, KEY_RIGHTSHIFT, KEY_RIGHTSHIFT},
+      {KEY_J, KEY_K, KEY_ESC, KEY_ESC},
+  };
+  for (size_t i = 0; i < sizeof cases / sizeof *cases; i++) {
+    int first = cases[i].first, second = cases[i].second;
+    assert(hold_after_tap(program, KEY_A, 149, first, second) == cases[i].in_run);
+    assert(hold_after_tap(program, KEY_A, 150, first, second) == cases[i].after_pause);
+  }
+}
+
+static void test_a_tapped_key_can_repeat(const char *program) {
+  assert(hold_after_tap(program, KEY_J, 60 + 119, KEY_J, 0) == KEY_J);
+  assert(hold_after_tap(program, KEY_J, 60 + 120, KEY_J, 0) == KEY_RIGHTCTRL);
+}
+
 int main(int argc, char **argv) {
   assert(argc == 2);
   alarm(60);  // A missing event would otherwise hang the test.
@@ -263,4 +301,6 @@ int main(int argc, char **argv) {
   test_lost_input_releases_keys(start(argv[1]));
   test_typing_is_kept_wherever_input_is_lost(argv[1]);
   test_a_roll_whose_releases_are_lost_is_typed(start(argv[1]));
+  test_only_shift_and_escape_work_while_typing(argv[1]);
+  test_a_tapped_key_can_repeat(argv[1]);
 }

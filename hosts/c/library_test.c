@@ -53,6 +53,14 @@ static void test_bad_keymap(void) {
   taphold_drop_Text(&message);
 }
 
+static void test_bad_timing(taphold_Timing bad) {
+  taphold_Binding keymap[] = {HELD(0, LAYER(1), KEY_A)};
+  taphold_ResolverOrBadKeymap made =
+      taphold_Resolver_new((taphold_BindingSlice){keymap, COUNT(keymap)}, &bad);
+  assert(made.kind == taphold_ResolverOrBadKeymap_failed);
+  assert(made.failed.kind == taphold_BadKeymap_bad_timing);
+}
+
 static const uint16_t word[] = {KEY_A, KEY_S, KEY_D, KEY_F};
 
 // Checks that the presses spell `word` over and over, and so do the releases. Counts each.
@@ -87,5 +95,7 @@ static void test_a_million_rolled_letters(void) {
 int main(void) {
   test_hold();
   test_bad_keymap();
+  test_bad_timing((taphold_Timing){.tap_time = MS(200), .chord_time = MS(40), .typing_time = -1});
+  test_bad_timing((taphold_Timing){.tap_time = MS(200), .chord_time = MS(40), .repeat_time = -1});
   test_a_million_rolled_letters();
 }
