@@ -129,6 +129,9 @@ calls:
 - **No endless wait.** A call returns a deadline exactly when it's holding a press back. The deadline
   is later than that call's time, unless that's the largest time there is. It's within the tap time
   or the chord time of a press that's held back.
+- **Letters stay letters.** A key that's pressed in a run means itself, or what a marked binding or a
+  pressed one of that key alone says. If no marked binding names it, it's never held back once the
+  keys before it are decided.
 
 [proofs/rolls.stet](proofs/rolls.stet) also proves the plainest case by itself. With every key up,
 push a roll of two keys, each down for less than the tap time, and no modifier is pressed. That leaves
@@ -138,20 +141,24 @@ These are proved of one decision, and only tested of whole sessions:
 
 - **A late timer changes nothing.** A decision is the same if it's made later, and a wait can't end
   before its deadline unless a key event comes.
-- **Precedence.** The bindings are in the order given above, and the first that isn't ruled out
-  decides.
+- **Precedence.** The bindings are in the order given above, and the first that isn't passed over or
+  ruled out decides.
+- **Zero is off.** With the typing time and the repeat time at zero, no binding is passed over.
+- **Repeats.** A press that's taken for a repeat isn't a hold of that key alone.
 
 The proofs say when a binding may take effect, and not that it must. So it's only tested that a hold
 or a chord is recognized, and on time, that a modifier or a layer covers all the keys pressed under
 it, that a virtual key stays down as long as its real one, and that a chord ends when any of its keys
 comes up. Also only tested: that a chord's keys went down within the chord time and stayed together
-long enough, which keymaps are accepted, and which keys count as modifiers, which the claims take
-from the code. Nothing is proved of the daemon.
+long enough, that a run ends when it should, which presses are repeats, which keymaps are accepted,
+and which keys count as modifiers, Shift or text, which the claims take from the code. Nothing is
+proved of the daemon.
 
 The tests have examples, random sessions for each rule, and a comparison with a plain version that
 sees the whole session at once. The sessions include a real Shift, `release_all`, early and missed
-timers, and a chord time that's shorter than the tap time, equal or longer. test/hosts.sh tests the C
-callers under sanitizers, and the daemon through pipes. Nothing has been tried on a real keyboard.
+timers, marks, typing and repeat times, and a chord time that's shorter than the tap time, equal or
+longer. test/hosts.sh tests the C callers under sanitizers, and the daemon through pipes. Nothing has
+been tried on a real keyboard.
 
 Arguments from C are checked at run time. An invalid enum, a time beyond ±2⁵⁹ µs or a timing beyond
 ±2⁶⁰ µs aborts, so don't pass `INT64_MAX` for "never". The count of inputs also aborts if it

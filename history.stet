@@ -2,7 +2,7 @@
 
 import ./gesture { Stamp, Stroke }
 import ./keymap { Effect, Keymap, leads_to_modifier }
-import ./keys { KeyCode, KeyEvent, is_modifier }
+import ./keys { KeyCode, KeyEvent, is_modifier, is_shift, is_text }
 import ./virtual_keyboard { is_down_after }
 
 // `tick` only says what time it is. A press of a key that's already down counts as one.
@@ -171,6 +171,27 @@ pub spec fn is_explained(
       causes.get(at) is some(press) and may_type(keymap, inputs, press, events[..at], event.key)
     }
   }
+}
+
+// Whether an effect is a text key, and these events leave no modifier on it but Shift.
+pub spec fn is_text_after(events: [KeyEvent], effect: Effect) -> Bool {
+  effect is :key(key) and is_text(key) and every modifier: KeyCode {
+    if is_modifier(modifier) and is_down_after(events, modifier) == true { is_shift(modifier) }
+  }
+}
+
+// Whether no `release_all` comes between these two inputs.
+pub spec fn is_unbroken(inputs: [Input], from: Int, to: Int) -> Bool {
+  0 <= from < to <= inputs.size and every at in from..to { inputs[at].action != :release_all }
+}
+
+// Whether the press at `press` is in a run, given that the one just before it, at `text`, typed
+// text.
+pub spec fn is_in_run(inputs: [Input], text: Int, press: Int, typing_time: Duration) -> Bool {
+  is_unbroken(inputs, text, press)
+    and press < inputs.size
+    and typing_time > 0s
+    and inputs[press].time - inputs[text].time < typing_time
 }
 
 // **Rolls are typing,** whatever else is pressed before, among or after their keys.

@@ -96,6 +96,22 @@ pub spec fn Keymap.allows(self, pressed: [KeyCode], effect: Effect) -> Bool {
   }
 }
 
+// The same, but for no hold or chord that isn't marked.
+pub spec fn Keymap.allows_in_run(self, pressed: [KeyCode], effect: Effect) -> Bool {
+  if pressed.size == 1 and effect == :key(pressed[0]) { return true }
+  any binding in @bindings {
+    binding.effect == effect
+      and binding.keys.size == pressed.size
+      and pressed.all(key => binding.keys.has(key))
+      and (binding.works_while_typing or (binding.keys.size == 1 and binding.trigger == :pressed))
+  }
+}
+
+// Whether a marked binding names this key.
+pub spec fn Keymap.marks(self, key: KeyCode) -> Bool {
+  any binding in @bindings { binding.works_while_typing and binding.keys.has(key) }
+}
+
 // Whether a key never stands for itself, as when Caps Lock is bound to Escape.
 pub spec fn Keymap.replaces(self, key: KeyCode) -> Bool {
   any binding in @bindings {

@@ -45,6 +45,9 @@ type Active {
 
   // The input that pressed its first key.
   press: ProofOnly<Size>,
+
+  // If it typed text, the input that pressed its last key.
+  text_press: ProofOnly<Size?>,
 }
 
 // The state of one typist's keyboard.
@@ -108,6 +111,21 @@ pub type Resolver {
   // So each press that goes out has only the modifiers that real keys were holding for it.
   claim is_explained(@keymap, @inputs, @keyboard.events(), @causes)
   claim every cause in @causes { cause < @first_undecided() }
+  // **Letters stay letters.** Text is remembered until the next press is decided, or `release_all`.
+  claim every decision in @decided {
+    decision.press < @inputs.size
+      and if decision.text_press is some(text) {
+        text < @first_undecided() and @inputs[text].action is :press(_)
+      }
+  }
+  claim if @decided.last() is some(last)
+      and last.text_press is some(text)
+      and history.is_unbroken(@inputs, text, @first_undecided()) {
+        @previous is some(previous)
+          and previous.typed_text
+          and previous.stroke.press.time == @inputs[text].time
+      }
+  claim respects_runs(@keymap, @inputs, @decided)
 
 // The input that pressed the oldest key that's held back, or else the next input to come.
 spec fn Resolver.first_undecided(self) -> Int {
@@ -120,6 +138,31 @@ spec fn letters_meant(decisions: [Active]) -> [KeyCode] {
   } else {
     []
   })
+}
+
+// No press in a run has started a hold or a chord that isn't marked.
+spec fn respects_runs(keymap: Keymap, inputs: [Input], decisions: [Active]) -> Bool {
+  every at in 1..decisions.size {
+    if decisions[at - 1].text_press is some(text)
+        and history.is_in_run(inputs, text, decisions[at].press, keymap.timing.typing_time) {
+      keymap.allows_in_run(decisions[at].keys, decisions[at].effect)
+    }
+  }
+}
+
+// Whether the oldest key that's held back was pressed in a run.
+spec fn Resolver.is_waiting_in_run(self) -> Bool {
+  not @waiting.is_empty()
+    and @decided.last() is some(last)
+    and last.text_press is some(text)
+    and history.is_in_run(@inputs, text, @first_undecided(), @keymap.timing.typing_time)
+}
+
+// Besides that rule for decisions, a key in a run only holds things up if a marked binding names
+// it.
+spec fn Resolver.has_kept_letters(self) -> Bool {
+  respects_runs(@keymap, @inputs, @decided)
+    and if @is_waiting_in_run() { @keymap.marks(@waiting[0].key) }
 }
 
 // The keys that the decisions have used up, followed by those that are waiting. The exports claim
@@ -232,6 +275,9 @@ export fn Resolver.push(edit self, key: KeyCode, motion: Motion, time: Moment) -
   // **No endless wait.**
   claim @is_timely(result.deadline, time)
 
+  // **Letters stay letters.**
+  claim @has_kept_letters()
+
   _ = @settle(time)  // The caller may have missed a deadline.
 
   match motion {
@@ -261,6 +307,9 @@ export fn Resolver.advance(edit self, now: Moment) -> Output {
   // **No endless wait.**
   claim @is_timely(result.deadline, now)
 
+  // **Letters stay letters.**
+  claim @has_kept_letters()
+
   deadline = @settle(now)
   Output { events: @keyboard.take_events(), deadline }
 }
@@ -285,6 +334,9 @@ export fn Resolver.release_all(edit self, now: Moment) -> Output {
 
   // **No endless wait.**
   claim @is_timely(result.deadline, now)
+
+  // **Letters stay letters.**
+  claim @has_kept_letters()
 
   _ = @settle(now)  // The caller may have missed a deadline.
 
@@ -359,6 +411,7 @@ fn Resolver.settle(edit self, now: Moment) -> Moment? {
   claim if @real_down.is_empty() { @waiting.is_empty() and @active.is_empty() }
   claim every active in @active { not active.is_finished(@waiting) }
   claim @is_timely(result, now)
+  claim @has_kept_letters()
   claim @presses() == old @presses()
   claim @inputs == old @inputs + [Input { action: :tick, time: now }]
   claim @follows(old self)
@@ -377,7 +430,15 @@ fn Resolver.settle(edit self, now: Moment) -> Moment? {
       history.a_deliberate_stroke_is_held(@inputs, @waiting, @keymap.timing.tap_time, now)
     }
 
+    spec press = @waiting[0].press.order
+    prove every layer in @held_layers() {
+      any earlier in 0..press {
+        is_down_at(@inputs, earlier, press) and may_mean(@keymap, @inputs, earlier, :layer(layer))
+      }
+    }
+
     context = typing.context_of(@waiting[0], @previous, @keymap.timing)
+    prove if @is_waiting_in_run() { context.is_in_run }
     match gesture.decide(@keymap, @held_layers(), context, @waiting, now) {
       :bound(index) => @start(
         @keymap.bindings[index].keys.size,
@@ -399,6 +460,10 @@ fn Resolver.start(edit self, count: Size, trigger: Trigger, effect: Effect) {
   require 1 <= count <= @waiting.size
   proved require @keymap.allows(@waiting[..count].map(stroke => stroke.key), effect)
   proved require may_mean(@keymap, @inputs, @waiting[0].press.order, effect)
+  proved require if @is_waiting_in_run() {
+    @keymap.allows_in_run(@waiting[..count].map(stroke => stroke.key), effect)
+  }
+
   proved require every active in @active { not active.is_finished(@waiting) }
 
   claim @presses() == old @presses() and @waiting == (old @waiting)[count..]
@@ -415,6 +480,13 @@ fn Resolver.start(edit self, count: Size, trigger: Trigger, effect: Effect) {
     effect,
     release,
     press: proof_only(press),
+    text_press: proof_only(
+      if history.is_text_after(before, effect) {
+        some(strokes[count - 1].press.order)
+      } else {
+        none
+      }
+    ),
   }
 
   @previous = Previous {
@@ -428,6 +500,13 @@ fn Resolver.start(edit self, count: Size, trigger: Trigger, effect: Effect) {
   @waiting.remove_range(0, count)
   if effect is :key(key) { @keyboard.press(key) }
   @causes = proof_only(@causes + range_list(@causes.size, @keyboard.events().size).map(_ => press))
+
+  prove every at in 0..before.size { @keyboard.events()[..at] == before[..at] }
+  prove every at in before.size..@keyboard.events().size {
+    if @keyboard.events()[at].motion == :press {
+      may_type(@keymap, @inputs, press, @keyboard.events()[..at], @keyboard.events()[at].key)
+    }
+  }
 }
 
 // The newest ends first, so that a letter comes up before its modifier.

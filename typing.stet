@@ -45,3 +45,16 @@ pub fn Context.passes_over(self, binding: Binding) -> Bool {
     and not binding.works_while_typing
     and (binding.trigger == :held or binding.keys.size > 1)
 }
+
+// With both times at zero, every binding gets its turn, whatever came before and whatever is
+// marked.
+pub proof fn zero_times_pass_over_nothing(
+  stroke: Stroke,
+  previous: Previous?,
+  timing: Timing,
+  binding: Binding,
+) {
+  claim if timing.typing_time == 0s and timing.repeat_time == 0s {
+    not context_of(stroke, previous, timing).passes_over(binding)
+  }
+}
