@@ -128,9 +128,13 @@ pub fn decide(
   // **Letters stay letters.** In a run, only a marked binding can be a hold or a chord, or keep a
   // key waiting. A repeat is never a hold of that key alone.
   claim if result is :bound(index) and keymap.bindings.get(index) is some(binding) {
-    (if context.is_in_run and not binding.works_while_typing {
+    if context.is_in_run and not binding.works_while_typing {
       binding.keys.size == 1 and binding.trigger == :pressed
-    }) and if context.is_repeat and binding.keys.size == 1 { binding.trigger == :pressed }
+    }
+  }
+
+  claim if result is :bound(index) and keymap.bindings.get(index) is some(binding) {
+    if context.is_repeat and binding.keys.size == 1 { binding.trigger == :pressed }
   }
 
   claim if context.is_in_run and result is :wait_until(_) { keymap.marks(strokes[0].key) }

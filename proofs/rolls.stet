@@ -50,6 +50,12 @@ fn Resolver.roll(edit self, first: KeyCode, second: KeyCode, times: [Moment; 4])
   prove history.is_roll(@inputs, start + 1, start + 4, start + 7, @keymap.timing.tap_time)
   prove before.inputs.is_prefix_of(@inputs)
 
+  // The second key isn't held either, and only the first can have turned a layer on for it.
+  prove not history.is_held(@inputs, start + 4, @keymap.timing.tap_time)
+  prove every earlier in 0..start + 4 {
+    if is_down_at(@inputs, earlier, start + 4) { earlier == start + 1 }
+  }
+
   prove every key: KeyCode {
     if keys.is_modifier(key) { not may_mean(@keymap, @inputs, start + 4, :key(key)) }
   }
