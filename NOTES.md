@@ -1,7 +1,14 @@
 # Notes
 
 ## Open questions
-None.
+1. **Should every later key end a combination?** The ticket says that holding one keeps it down, but
+   then "(" rolled into A would type "(A", and Control+Z rolled into W would close a window. That
+   breaks rule 3, so a key that may be a roll ends the combination first. After a deliberate hold the
+   ticket stands, and a later key gets the modifier. That suits Alt+Tab and then an arrow, but it
+   also means that A is Control+A while I'm holding undo.
+2. **Is it all right that a chord has to be held to be a combination?** The ticket lets one go in any
+   binding, but a fast roll can look just like a pressed chord. So rule 3 refuses that keymap, even if
+   the modifier is only Shift.
 
 ## Rules that must always hold
 1. **No stuck keys.** Every press that's sent gets its one release, even if the layout changes while
@@ -14,8 +21,17 @@ None.
    the daemon woke up.
 6. **Letters stay letters.** A key that's pressed in a run never starts a hold or a chord that isn't
    marked. If no marked binding names it, it's decided as soon as the keys before it are.
+7. **Combinations are whole.** A combination's key never goes down without its modifier.
 
 ## Other rules
+- A **combination** presses its modifier and then its key, and releases them in the other order.
+  Modifiers that are already down apply too, and its own is shared with whatever else holds it.
+- A `pressed` combination ends early, just before a key that was pressed within the tap time of it
+  is sent. It doesn't if that key would have the modifier anyway, as its own or from a key that can't
+  have been rolled. So "(" rolled into ")" shares one Shift. Turning on a layer doesn't end it.
+- Any other key that's sent while a combination is down gets its modifier. But both of its keys come
+  up as soon as I let go, so a key that's still held back then doesn't.
+- For runs and repeats, a combination counts as its key, with its modifier on it.
 - A press is in a **run** if the real press just before it typed text, and went down less than the
   typing time earlier. After a chord, that's its last key's press. What counts is what the earlier
   press turns out to mean, even if it was still held back when this one came.
@@ -60,8 +76,9 @@ None.
 - A binding whose effect is layer 0 does nothing, which disables its key.
 - A keymap is refused if the tap time or the chord time isn't positive, the typing time or the repeat
   time is negative, a binding has no keys or has one twice, two bindings have the same layer, keys
-  and trigger, or a `pressed` chord leads to a modifier. It does if it is one, or turns on a layer
-  from which `pressed` bindings alone reach one.
+  and trigger, a combination's modifier isn't a modifier or its key is one, or a `pressed` chord
+  leads to a modifier. It does if it's a modifier or a combination, or turns on a layer from which
+  `pressed` bindings alone reach either.
 - The daemon trusts its input's times, and doesn't make up for steps of the wall clock.
 - The daemon releases its keys and exits at the end of its input, and on any signal that would end it
   but SIGKILL or a crash. After a failed read or a time beyond the library's range, it does so with
