@@ -5,8 +5,26 @@ import ./keys { KeyCode, is_modifier }
 // A layout. Layer 0 is always on, and any other is on while a key holds it.
 pub type Layer = u8
 
-// What a binding does for as long as it's down: hold a virtual key, or turn on a layer.
-pub type Effect = key(KeyCode) | layer(Layer)
+// One modifier and one other key, such as Shift with 9.
+pub data Combination { modifier: KeyCode, key: KeyCode }
+
+// What a binding does for as long as it's down: hold a virtual key, turn on a layer, or hold both
+// keys of a combination.
+pub type Effect = key(KeyCode) | layer(Layer) | combination(Combination)
+
+// The virtual key that an effect is for, leaving out a combination's modifier.
+pub fn Effect.main_key(self) -> KeyCode? {
+  match self {
+    :key(key) => key
+    :layer(_) => none
+    :combination(both) => both.key
+  }
+}
+
+// Whether an effect keeps this virtual key down.
+pub fn Effect.holds(self, key: KeyCode) -> Bool {
+  self == :key(key) or (self is :combination(both) and (both.modifier == key or both.key == key))
+}
 
 // `pressed` is how an ordinary key acts. `held` needs a deliberate hold: the key stays down for the
 // tap time, or other keys go down and all come up again while it's down. A chord is only held if
@@ -47,6 +65,8 @@ pub type BadKeymap =
   | repeated_key(Size)
   | duplicate(Size)
   | chord_needs_hold(Size)
+  | bad_combination_modifier(Size)
+  | bad_combination_key(Size)
 
 BadKeymap is Shown {
   fn text(self) -> Text {
@@ -57,6 +77,9 @@ BadKeymap is Shown {
       :duplicate(index) => "binding {index} has the same layer, keys and trigger as an earlier one"
       :chord_needs_hold(index) =>
         "binding {index} is a chord that leads to a modifier, so it has to be held"
+      :bad_combination_modifier(index) =>
+        "binding {index} has a combination whose modifier isn't a modifier"
+      :bad_combination_key(index) => "binding {index} has a combination whose key is a modifier"
     }
   }
 }
@@ -132,6 +155,11 @@ pub fn Keymap.new(bindings: [Binding], timing: Timing) -> Keymap fails BadKeymap
   for index, binding in bindings {
     if binding.keys.is_empty() { fail :no_keys(index) }
     if Set.of(binding.keys).size < binding.keys.size { fail :repeated_key(index) }
+    if binding.effect is :combination(both) {
+      if not is_modifier(both.modifier) { fail :bad_combination_modifier(index) }
+      if is_modifier(both.key) { fail :bad_combination_key(index) }
+    }
+
     if turns_roll_into_modifier(binding, modifier_layers) { fail :chord_needs_hold(index) }
     if not seen.add((binding.layer, binding.keys.sorted(), binding.trigger)) {
       fail :duplicate(index)
@@ -157,6 +185,7 @@ pub fn leads_to_modifier(effect: Effect, modifier_layers: Set<Layer>) -> Bool {
   match effect {
     :key(key) => is_modifier(key)
     :layer(layer) => modifier_layers.has(layer)
+    :combination(_) => true
   }
 }
 

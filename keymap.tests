@@ -60,6 +60,34 @@ test "a chord has to be held if presses lead from its layer to a modifier" {
   expect Keymap.new(way, timing) succeeds
 }
 
+fn combination(modifier: KeyCode, key: KeyCode) -> Binding {
+  Binding { keys: [30], effect: :combination(Combination { modifier, key }) }
+}
+
+test "a combination is one modifier and one other key" {
+  good = Binding { keys: [31], effect: :key(1) }
+  expect Keymap.new([good, combination(30, 10)], timing) fails :bad_combination_modifier(1)
+  expect Keymap.new([good, combination(42, each(29, 42, 58))], timing) fails :bad_combination_key(1)
+  expect Keymap.new([good, combination(58, 30)], timing) succeeds
+
+  modifiers: List<KeyCode> = [29, 42, 54, 56, 58, 97, 100, 125, 126]
+  all = List.filled_by(65536, code => KeyCode(code))
+  expect all.filter(key => not is_refused([combination(key, 10)])) == modifiers
+  expect all.filter(key => is_refused([combination(42, key)])) == modifiers
+}
+
+test "a chord has to be held to be a combination, or for presses to lead from it to one" {
+  single = combination(each(29, 42), 44)
+  chord = Binding { ..single, keys: [31, 32] }
+  expect Keymap.new([chord], timing) fails :chord_needs_hold(0)
+  expect Keymap.new([Binding { ..chord, trigger: :held }], timing) succeeds
+
+  var way = [Binding { ..chord, effect: :layer(1) }, Binding { ..single, layer: 1 }]
+  expect Keymap.new(way, timing) fails :chord_needs_hold(0)
+  way[each(0..2)].trigger = :held
+  expect Keymap.new(way, timing) succeeds
+}
+
 test "a chord that does nothing doesn't lead to the modifiers of layer 0" {
   chord = Binding { keys: [30, 31], effect: :layer(0) }
   expect Keymap.new([chord, Binding { keys: [58], effect: :key(29) }], timing) succeeds
@@ -111,6 +139,8 @@ test "each refusal says what's wrong, and where" {
     :repeated_key(2),
     :duplicate(3),
     :chord_needs_hold(4),
+    :bad_combination_modifier(5),
+    :bad_combination_key(6),
   ]
   expect problems.map(problem => "{problem}") == [
     "a time in the timing is negative, or the tap time or the chord time is zero",
@@ -118,5 +148,7 @@ test "each refusal says what's wrong, and where" {
     "binding 2 has a key twice",
     "binding 3 has the same layer, keys and trigger as an earlier one",
     "binding 4 is a chord that leads to a modifier, so it has to be held",
+    "binding 5 has a combination whose modifier isn't a modifier",
+    "binding 6 has a combination whose key is a modifier",
   ]
 }

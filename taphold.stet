@@ -21,6 +21,7 @@ pub type KeyCode = keys.KeyCode
 pub type Motion = keys.Motion
 pub type KeyEvent = keys.KeyEvent
 pub type Layer = keymap.Layer
+pub type Combination = keymap.Combination
 pub type Effect = keymap.Effect
 pub type Trigger = keymap.Trigger
 pub type Binding = keymap.Binding
@@ -77,7 +78,7 @@ pub type Resolver {
   // **No stuck keys.** A virtual key is down only for something that's active, and whatever hasn't
   // been released is still down on the real keyboard.
   claim every key: KeyCode {
-    @keyboard.down.count_of(key) == @active.count(active => active.effect == :key(key))
+    @keyboard.down.count_of(key) == @active.count(active => active.effect.holds(key))
   }
   claim every stroke in @waiting { stroke.release is not none or @real_down.has(stroke.key) }
   claim every active in @active {
@@ -133,11 +134,13 @@ spec fn Resolver.first_undecided(self) -> Int {
 }
 
 spec fn letters_meant(decisions: [Active]) -> [KeyCode] {
-  decisions.flat_map(decision => if decision.effect is :key(key) and not keys.is_modifier(key) {
-    [key]
-  } else {
-    []
-  })
+  decisions.flat_map(
+    decision => if decision.effect.main_key() is some(key) and not keys.is_modifier(key) {
+      [key]
+    } else {
+      []
+    }
+  )
 }
 
 // No press in a run has started a hold or a chord that isn't marked.
@@ -498,7 +501,8 @@ fn Resolver.start(edit self, count: Size, trigger: Trigger, effect: Effect) {
   @decided = proof_only(@decided + [active])
   @active.push(active)
   @waiting.remove_range(0, count)
-  if effect is :key(key) { @keyboard.press(key) }
+  if effect is :combination(both) { @keyboard.press(both.modifier) }
+  if effect.main_key() is some(key) { @keyboard.press(key) }
   @causes = proof_only(@causes + range_list(@causes.size, @keyboard.events().size).map(_ => press))
 
   prove every at in 0..before.size { @keyboard.events()[..at] == before[..at] }
@@ -514,15 +518,21 @@ fn Resolver.end_finished(edit self) {
   claim @keyboard.sent == old @keyboard.sent
   claim every active in @active { not active.is_finished(@waiting) }
 
-  while @active.find_last_where(active => active.is_finished(@waiting)) is some(at) {
-    if @active.remove(at).effect is :key(key) { @keyboard.release(key) }
-  }
+  while @active.find_last_where(active => active.is_finished(@waiting)) is some(at) { @end(at) }
+}
+
+fn Resolver.end(edit self, at: Size) {
+  require at < @active.size
+
+  effect = @active.remove(at).effect
+  if effect.main_key() is some(key) { @keyboard.release(key) }
+  if effect is :combination(both) { @keyboard.release(both.modifier) }
 }
 
 // A modifier or a layer has to last for the waiting strokes that were pressed under it. Any other
-// key comes up at once, or it might auto-repeat while they wait.
+// key comes up at once, or it might auto-repeat while they wait, and so does a whole combination.
 fn Active.is_finished(self, waiting: [Stroke]) -> Bool {
   release = @release else return false
-  if @effect is :key(key) and not keys.is_modifier(key) { return true }
+  if @effect.main_key() is some(key) and not keys.is_modifier(key) { return true }
   waiting.is_empty() or release.order < waiting[0].press.order
 }

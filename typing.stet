@@ -12,14 +12,15 @@ pub data Context { is_in_run: Bool = false, is_repeat: Bool = false }
 
 // Whether an effect types text while these virtual keys are down.
 pub fn types_text(effect: Effect, down: [KeyCode]) -> Bool {
-  effect is :key(key)
+  effect.main_key() is some(key)
     and is_text(key)
+    and not (effect is :combination(both) and not is_shift(both.modifier))
     and down.all(other => is_shift(other) or not is_modifier(other))
 }
 
 // Whether this many keys, with this trigger and effect, are a tap that the next press can repeat.
 pub fn is_tap(key_count: Size, trigger: Trigger, effect: Effect) -> Bool {
-  key_count == 1 and trigger == :pressed and effect is :key(key) and not is_modifier(key)
+  key_count == 1 and trigger == :pressed and effect.main_key() is some(key) and not is_modifier(key)
 }
 
 pub fn context_of(stroke: Stroke, previous: Previous?, timing: Timing) -> Context {

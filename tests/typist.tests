@@ -2,7 +2,7 @@
 // follows happens 50 ms after the start. "unplug" releases every key, and after "oversleep" the
 // timer never wakes the daemon.
 
-import taphold { Binding, KeyCode, KeyEvent, Output, Resolver, Timing }
+import taphold { Binding, Combination, Effect, KeyCode, KeyEvent, Output, Resolver, Timing }
 
 pub const timing = Timing { tap_time: 200ms, chord_time: 40ms }
 pub const slow_chords = Timing { tap_time: 30ms, chord_time: 80ms }
@@ -36,7 +36,13 @@ pub const daemon_keymap: List<Binding> = [
 
 const codes: Map<Text, KeyCode> = Map.of_pairs([
   ("esc", 1),
+  ("9", 10),
+  ("0", 11),
+  ("tab", 15),
+  ("q", 16),
+  ("w", 17),
   ("t", 20),
+  ("u", 22),
   ("i", 23),
   ("ctrl", 29),
   ("a", 30),
@@ -48,6 +54,7 @@ const codes: Map<Text, KeyCode> = Map.of_pairs([
   ("k", 37),
   ("l", 38),
   ("shift", 42),
+  ("z", 44),
   ("c", 46),
   ("v", 47),
   ("rshift", 54),
@@ -63,6 +70,10 @@ const codes: Map<Text, KeyCode> = Map.of_pairs([
 ])
 
 pub fn code(name: Str) -> KeyCode { codes.get(name) else panic("no key has that name") }
+
+pub fn combination(modifier: Str, key: Str) -> Effect {
+  :combination(Combination { modifier: code(modifier), key: code(key) })
+}
 
 fn name_of(key: KeyCode) -> Text {
   for name, known in codes {

@@ -1,0 +1,61 @@
+import taphold { Binding }
+import ./typist { code, combination, play_daemon }
+
+// These need no layer, which keeps the scripts short.
+const plain: List<Binding> = [
+  Binding { keys: [code("u")], effect: combination("shift", "9") },
+  Binding { keys: [code("i")], effect: combination("shift", "0") },
+  Binding { keys: [code("z")], effect: combination("ctrl", "z") },
+]
+
+const copy_if_held = Binding { keys: [code("c")], trigger: :held, effect: combination("ctrl", "c") }
+
+test "a held key can be a combination, and is still itself if tapped" {
+  expect play_daemon("+c @300 -c", [copy_if_held]) == "@200 +ctrl +c @300 -c -ctrl"
+  expect play_daemon("+c @80 -c", [copy_if_held]) == "@80 +c -c"
+}
+
+test "a held chord can be a combination" {
+  chord = Binding {
+    keys: [code("q"), code("w")],
+    trigger: :held,
+    effect: combination("alt", "tab"),
+  }
+
+  expect play_daemon("+q @20 +w @400 -q @420 -w", [chord]) == "@220 +alt +tab @400 -tab -alt"
+}
+
+test "a combination can be a tap, and so be repeated" {
+  undo = Binding { keys: [code("f")], effect: combination("ctrl", "z") }
+  expect play_daemon("+f @80 -f @150 +f @700 -f", [undo])
+    == "@80 +ctrl +z -z -ctrl @150 +ctrl +z @700 -z -ctrl"
+}
+
+test "a combination's modifier is shared, whichever holder comes or goes first" {
+  expect play_daemon("+shift +u @50 -shift @90 -u", plain) == "+shift +9 @90 -9 -shift"
+  expect play_daemon("+u @20 +shift @50 -u @90 -shift", plain) == "+shift +9 @50 -9 @90 -shift"
+  expect play_daemon("+u @20 +i @50 -u @90 -i", plain) == "+shift +9 @20 +0 @50 -9 @90 -0 -shift"
+}
+
+test "a combination's key is struck again if it's already down" {
+  expect play_daemon("+9 @20 +u @50 -9 @90 -u", plain) == "+9 @20 +shift -9 +9 @90 -9 -shift"
+}
+
+test "a combination comes up at once, even while a later key is ambiguous" {
+  expect play_daemon("+z @300 +f @320 -z @340 -f", plain) == "+ctrl +z @320 -z -ctrl @340 +f -f"
+}
+
+test "unplugging releases a combination" {
+  expect play_daemon("+u @50 unplug", plain) == "+shift +9 @50 -9 -shift"
+}
+
+test "a combination is text only if its key is, with no modifier on it but Shift" {
+  script = "+u -u +f @999"
+  expect play_daemon(script, [Binding { ..plain[0], effect: combination("rshift", "9") }])
+    == "+rshift +9 -9 -rshift +f"
+  expect play_daemon(script, [Binding { ..plain[0], effect: combination("shift", "tab") }])
+    == "+shift +tab -tab -shift @200 +ctrl"
+  expect play_daemon(script, [Binding { ..plain[0], effect: combination("caps", "a") }])
+    == "+caps +a -a -caps @200 +ctrl"
+  expect play_daemon("+alt +u -u -alt +f @999", plain) == "+alt +shift +9 -9 -shift -alt @200 +ctrl"
+}
