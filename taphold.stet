@@ -41,7 +41,9 @@ pub data Output {
 // undoes the same thing whatever the layout is by then. A chord ends when any of its keys comes up.
 type Active {
   keys: List<KeyCode>,
+  trigger: Trigger,
   effect: Effect,
+  press_time: Moment,
   release: Stamp?,
 
   // The input that pressed its first key.
@@ -472,6 +474,8 @@ fn Resolver.start(edit self, count: Size, trigger: Trigger, effect: Effect) {
   claim @presses() == old @presses() and @waiting == (old @waiting)[count..]
   claim @follows(old self)
 
+  if effect is not :layer(_) { @end_rolled(effect) }
+
   spec press = @waiting[0].press.order
   spec before = @keyboard.events()
   prove if effect is :key(key) { may_type(@keymap, @inputs, press, before, key) }
@@ -480,7 +484,9 @@ fn Resolver.start(edit self, count: Size, trigger: Trigger, effect: Effect) {
   release = strokes.filter_map(stroke => stroke.release).min_by(stamp => stamp.order)
   active = Active {
     keys: strokes.map(stroke => stroke.key),
+    trigger,
     effect,
+    press_time: strokes[0].press.time,
     release,
     press: proof_only(press),
     text_press: proof_only(
@@ -519,6 +525,34 @@ fn Resolver.end_finished(edit self) {
   claim every active in @active { not active.is_finished(@waiting) }
 
   while @active.find_last_where(active => active.is_finished(@waiting)) is some(at) { @end(at) }
+}
+
+// Keeps a combination's modifier off the next key, which is about to have this effect, in case the
+// two are a roll. That key can't wait to find out, since it may be in a run.
+fn Resolver.end_rolled(edit self, next: Effect) {
+  require not @waiting.is_empty()
+
+  while @active.find_last_where(active => @would_spill(active, next)) is some(at) { @end(at) }
+}
+
+// Whether a combination that may be rolled would give the next key a modifier that it wouldn't
+// have anyway.
+fn Resolver.would_spill(self, active: Active, next: Effect) -> Bool {
+  require not @waiting.is_empty()
+
+  active.effect is :combination(both)
+    and @may_be_rolled(active)
+    and not next.holds(both.modifier)
+    and not @active.any(other => other.effect.holds(both.modifier) and not @may_be_rolled(other))
+}
+
+// Whether this is a combination that hadn't been deliberately held when the next key went down.
+fn Resolver.may_be_rolled(self, active: Active) -> Bool {
+  require not @waiting.is_empty()
+
+  active.effect is :combination(_)
+    and active.trigger == :pressed
+    and @waiting[0].press.time - active.press_time < @keymap.timing.tap_time
 }
 
 fn Resolver.end(edit self, at: Size) {

@@ -59,3 +59,41 @@ test "a combination is text only if its key is, with no modifier on it but Shift
     == "+caps +a -a -caps @200 +ctrl"
   expect play_daemon("+alt +u -u -alt +f @999", plain) == "+alt +shift +9 -9 -shift -alt @200 +ctrl"
 }
+
+test "a combination that's rolled into a key ends first, and doesn't delay it" {
+  expect play_daemon("+u @50 +a @90 -u @120 -a", plain) == "+shift +9 @50 -9 -shift +a @120 -a"
+  expect play_daemon("+z @50 +w @90 -z @120 -w", plain) == "+ctrl +z @50 -z -ctrl +w @120 -w"
+  expect play_daemon("+u @50 +alt @90 -u", plain) == "+shift +9 @50 -9 -shift +alt"
+}
+
+test "a combination that's rolled into another keeps its modifier to itself" {
+  expect play_daemon("+u @50 +z @90 -u @120 -z", plain)
+    == "+shift +9 @50 -9 -shift +ctrl +z @120 -z -ctrl"
+  expect play_daemon("+u +i @50 +a", plain) == "+shift +9 +0 @50 -0 -9 -shift +a"
+}
+
+test "a roll from a combination is still one if both keys were held back" {
+  expect play_daemon("+d @50 +z @100 +w @220 -z", plain) == "@200 +shift +ctrl +z -z -ctrl +w"
+}
+
+test "a key that ends Control+Z is text, and starts a run" {
+  expect play_daemon("+z @50 +a @100 +f @999", plain) == "+ctrl +z @50 -z -ctrl +a @100 +f"
+}
+
+test "a combination isn't ended by a layer, or by a key that has its modifier anyway" {
+  layer = Binding { keys: [code("caps")], effect: :layer(1) }
+  expect play_daemon("+u @50 +caps @90 +h", plain + [layer]) == "+shift +9 @90 -9 -shift +left"
+  expect play_daemon("+shift +u @50 +a @70 -shift @90 +t", plain)
+    == "+shift +9 @50 +a @90 -9 -shift +t"
+}
+
+test "a combination that was deliberately held stays down, and its modifier acts on later keys" {
+  expect play_daemon("+u @199 +a @300 -u", plain) == "+shift +9 @199 -9 -shift +a"
+  expect play_daemon("+u @200 +a @300 -u", plain) == "+shift +9 @200 +a @300 -9 -shift"
+  expect play_daemon("+c @50 +a @300 -c", [copy_if_held]) == "@200 +ctrl +c +a @300 -c -ctrl"
+}
+
+test "a combination that has ended early isn't released again" {
+  expect play_daemon("+u @50 +a @60 +i @90 -u @120 -i", plain)
+    == "+shift +9 @50 -9 -shift +a @60 +shift +0 @120 -0 -shift"
+}
