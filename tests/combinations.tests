@@ -10,6 +10,33 @@ const plain: List<Binding> = [
 
 const copy_if_held = Binding { keys: [code("c")], trigger: :held, effect: combination("ctrl", "c") }
 
+test "a combination stays down for as long as its real key" {
+  expect play_daemon("+space @250 +u @900 -u @950 -space") == "@250 +shift +9 @900 -9 -shift"
+}
+
+test "a combination that was held back is sent whole" {
+  expect play_daemon("+space @60 +z @100 -z @150 -space") == "@150 +ctrl +z -z -ctrl"
+}
+
+test "a modifier that's already held applies too, or is shared" {
+  expect play_daemon("+shift @50 +space @300 +i @350 -i @400 -space @500 -shift")
+    == "+shift @300 +0 @350 -0 @500 -shift"
+  expect play_daemon("+shift @50 +space @300 +z @350 -z @400 -space @500 -shift")
+    == "+shift @300 +ctrl +z @350 -z -ctrl @500 -shift"
+}
+
+test "a parenthesis starts a run, and undo doesn't" {
+  expect play_daemon("+space @250 +u @290 -u @300 -space @340 +f @700 -f")
+    == "@250 +shift +9 @290 -9 -shift @340 +f @700 -f"
+  expect play_daemon("+space @250 +z @290 -z @300 -space @340 +f @700 -f")
+    == "@250 +ctrl +z @290 -z -ctrl @540 +ctrl @700 -ctrl"
+}
+
+test "a combination outlasts its layer, but its modifier stays off the letter that's rolled next" {
+  expect play_daemon("+space @250 +u @270 -space @300 +a @320 -u @380 -a")
+    == "@250 +shift +9 @300 -9 -shift +a @380 -a"
+}
+
 test "a held key can be a combination, and is still itself if tapped" {
   expect play_daemon("+c @300 -c", [copy_if_held]) == "@200 +ctrl +c @300 -c -ctrl"
   expect play_daemon("+c @80 -c", [copy_if_held]) == "@80 +c -c"

@@ -32,6 +32,9 @@ pub const daemon_keymap: List<Binding> = [
   Binding { layer: 1, keys: [code("j")], effect: :key(code("down")) },
   Binding { layer: 1, keys: [code("k")], effect: :key(code("up")) },
   Binding { layer: 1, keys: [code("l")], effect: :key(code("right")) },
+  Binding { layer: 1, keys: [code("u")], effect: combination("shift", "9") },
+  Binding { layer: 1, keys: [code("i")], effect: combination("shift", "0") },
+  Binding { layer: 1, keys: [code("z")], effect: combination("ctrl", "z") },
 ]
 
 const codes: Map<Text, KeyCode> = Map.of_pairs([

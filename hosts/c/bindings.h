@@ -17,6 +17,9 @@
 
 #define SEND(code) ((taphold_Effect){.kind = taphold_Effect_key, .key = (code)})
 #define LAYER(number) ((taphold_Effect){.kind = taphold_Effect_layer, .layer = (number)})
+#define COMBINATION(modifier_code, code)                \
+  ((taphold_Effect){.kind = taphold_Effect_combination, \
+                    .combination = {.modifier = (modifier_code), .key = (code)}})
 
 #define COUNT(array) (sizeof(array) / sizeof *(array))
 #define MS(count) ((int64_t)(count) * 1000)

@@ -40,6 +40,9 @@ static taphold_Resolver new_resolver(void) {
       PRESSED(1, SEND(KEY_DOWN), KEY_J),
       PRESSED(1, SEND(KEY_UP), KEY_K),
       PRESSED(1, SEND(KEY_RIGHT), KEY_L),
+      PRESSED(1, COMBINATION(KEY_LEFTSHIFT, KEY_9), KEY_U),
+      PRESSED(1, COMBINATION(KEY_LEFTSHIFT, KEY_0), KEY_I),
+      PRESSED(1, COMBINATION(KEY_LEFTCTRL, KEY_Z), KEY_Z),
   };
   taphold_Timing timing = {
       .tap_time = MS(200), .chord_time = MS(40), .typing_time = MS(150), .repeat_time = MS(120)};

@@ -283,6 +283,21 @@ static void test_a_tapped_key_can_repeat(const char *program) {
   assert(hold_after_tap(program, KEY_J, 60 + 120, KEY_J, 0) == KEY_RIGHTCTRL);
 }
 
+static void test_a_combination_under_space(struct child child, int real, int modifier, int key) {
+  begin_backlog(child);
+  put(child, 0, EV_KEY, KEY_SPACE, DOWN);
+  put(child, 250, EV_KEY, real, DOWN);
+  put(child, 900, EV_KEY, real, UP);
+  put(child, 950, EV_KEY, KEY_SPACE, UP);
+  end_backlog(child);
+
+  expect_key(child, modifier, DOWN);
+  expect_key(child, key, DOWN);
+  expect_key(child, key, UP);
+  expect_key(child, modifier, UP);
+  expect_exit(child, 0);
+}
+
 int main(int argc, char **argv) {
   assert(argc == 2);
   alarm(60);  // A missing event would otherwise hang the test.
@@ -303,4 +318,7 @@ int main(int argc, char **argv) {
   test_a_roll_whose_releases_are_lost_is_typed(start(argv[1]));
   test_only_shift_and_escape_work_while_typing(argv[1]);
   test_a_tapped_key_can_repeat(argv[1]);
+  test_a_combination_under_space(start(argv[1]), KEY_U, KEY_LEFTSHIFT, KEY_9);
+  test_a_combination_under_space(start(argv[1]), KEY_I, KEY_LEFTSHIFT, KEY_0);
+  test_a_combination_under_space(start(argv[1]), KEY_Z, KEY_LEFTCTRL, KEY_Z);
 }

@@ -53,6 +53,17 @@ static void test_bad_keymap(void) {
   taphold_drop_Text(&message);
 }
 
+static void test_bad_combination(taphold_Effect bad, const char *expected) {
+  taphold_Binding keymap[] = {HELD(0, LAYER(1), KEY_A), PRESSED(1, bad, KEY_U)};
+  taphold_ResolverOrBadKeymap made =
+      taphold_Resolver_new((taphold_BindingSlice){keymap, COUNT(keymap)}, &timing);
+  assert(made.kind == taphold_ResolverOrBadKeymap_failed);
+
+  taphold_Text message = taphold_describe(&made.failed);
+  assert(message.size == strlen(expected) && memcmp(message.data, expected, message.size) == 0);
+  taphold_drop_Text(&message);
+}
+
 static void test_bad_timing(taphold_Timing bad) {
   taphold_Binding keymap[] = {HELD(0, LAYER(1), KEY_A)};
   taphold_ResolverOrBadKeymap made =
@@ -95,6 +106,10 @@ static void test_a_million_rolled_letters(void) {
 int main(void) {
   test_hold();
   test_bad_keymap();
+  test_bad_combination(COMBINATION(KEY_A, KEY_9),
+                       "binding 1 has a combination whose modifier isn't a modifier");
+  test_bad_combination(COMBINATION(KEY_LEFTSHIFT, KEY_LEFTCTRL),
+                       "binding 1 has a combination whose key is a modifier");
   test_bad_timing((taphold_Timing){.tap_time = MS(200), .chord_time = MS(40), .typing_time = -1});
   test_bad_timing((taphold_Timing){.tap_time = MS(200), .chord_time = MS(40), .repeat_time = -1});
   test_a_million_rolled_letters();
