@@ -1,18 +1,35 @@
 // A plain version that reads a finished session with hindsight, so it has no queue and no timers.
 
 import random
-import taphold { Binding, Effect, KeyCode, KeyEvent, Timing }
+import taphold { Binding, Effect, KeyCode, Timing }
 import ./sessions {
-  Input, any_effects, gaps, letters, modifiers, outputs_of, presses_in, random_keymap,
+  Input, Keypress, any_keymap, gaps, keypresses_in, modifiers, outputs_of, presses_in,
   random_session, random_timing, run,
 }
 
-// What an application gets: a key, and the modifiers that were down before it.
-data Keypress { key: KeyCode, modifiers: List<KeyCode> }
-
 // `down` and `up` are indexes into the session.
 data Span { key: KeyCode, down: Int, up: Int }
-data Held { effect: Effect, down: Int, up: Int }
+
+// It's decided just before the input at `sent`. If it's a combination that ends early, `ended_by`
+// is the press that ends it.
+data Held { effect: Effect, is_hold: Bool, down: Int, up: Int, sent: Int, ended_by: Int? = none }
+
+// Whether it acts on a later press. A combination has to be down still when that one is sent.
+fn Held.acts_on(self, down: Int, sent: Int) -> Bool {
+  if @effect is not :combination(_) { return @up > down }
+  @up >= sent and not @has_ended_by(down)
+}
+
+fn Held.has_ended_by(self, at: Int) -> Bool { @ended_by is some(press) and press <= at }
+
+// The virtual keys that an effect presses, in order.
+fn keys_of(effect: Effect) -> List<KeyCode> {
+  match effect {
+    :key(key) => [key]
+    :layer(_) => []
+    :combination(both) => [both.modifier, both.key]
+  }
+}
 
 fn spans_of(inputs: [Input]) -> List<Span> {
   presses_in(inputs).map(((down, key)) => {
@@ -41,6 +58,25 @@ fn matches(binding: Binding, timing: Timing, spans: [Span], inputs: [Input]) -> 
     or (inputs[up].action != :unplug and not inner.is_empty() and inner.all(span => span.up < up))
 }
 
+// Whether a binding could still go either way when the input at `at` comes.
+fn is_open(binding: Binding, timing: Timing, spans: [Span], inputs: [Input], at: Int) -> Bool {
+  own = spans.first_items(binding.keys.size).filter(span => span.down < at)
+  if is_plain(binding) or own.any(span => span.up < at or not binding.keys.has(span.key)) {
+    return false
+  }
+
+  start = inputs[own[0].down].time
+  if own.size < binding.keys.size { return inputs[at].time - start < timing.chord_time }
+
+  all_down = inputs[own[own.size - 1].down].time
+  needed = if binding.trigger == :held { timing.tap_time } else { timing.chord_time }
+  all_down - start < timing.chord_time and inputs[at].time - all_down < needed
+}
+
+fn rank(binding: Binding) -> (Int, u8, Bool) {
+  (binding.keys.size, binding.layer, binding.trigger == :held)
+}
+
 fn is_plain(binding: Binding) -> Bool { binding.keys.size == 1 and binding.trigger == :pressed }
 
 // Whether the input at `to` is soon enough after the one at `from`, with no unplugging between.
@@ -48,6 +84,27 @@ fn is_soon(inputs: [Input], from: Int, to: Int, limit: Duration) -> Bool {
   limit != 0s
     and inputs[to].time < inputs[from].time + limit
     and not inputs[from..to].any(input => input.action == :unplug)
+}
+
+// Ends the combinations that may be rolled into the next key, unless it has their modifier anyway.
+fn end_rolled(edit held: List<Held>, next: Held, timing: Timing, inputs: [Input]) {
+  var meant = keys_of(next.effect), rolled = List<Int>()
+  if meant.is_empty() { return }
+
+  for at, each in held {
+    if not each.acts_on(next.down, next.sent) { continue }
+
+    is_early = inputs[next.down].time < inputs[each.down].time + timing.tap_time
+    if each.effect is :combination(_) and not each.is_hold and is_early {
+      rolled.push(at)
+    } else {
+      meant.extend(keys_of(each.effect))
+    }
+  }
+
+  for at in rolled {
+    if not meant.has(keys_of(held[at].effect)[0]) { held[at].ended_by = next.down }
+  }
 }
 
 // Returns what each key or chord meant, in the order they were pressed.
@@ -66,50 +123,52 @@ fn meanings(bindings: [Binding], timing: Timing, inputs: [Input]) -> List<Held> 
       .filter(binding => binding.layer == 0 or effects.has(:layer(binding.layer)))
       .filter(binding => not is_in_run or binding.works_while_typing or is_plain(binding))
       .filter(binding => not is_repeat or binding.keys != [first.key] or is_plain(binding))
-      .filter(binding => matches(binding, timing, spans, inputs))
-    best = candidates.max_by(each => (each.keys.size, each.layer, each.trigger == :held))
+    best = candidates.filter(binding => matches(binding, timing, spans, inputs)).max_by(rank)
       else Binding { keys: [first.key], effect: :key(first.key) }
 
-    // In these sessions, the letters are the only text, and Control is the only modifier but Shift.
-    is_text = letters.any(letter => best.effect == :key(letter)) and not effects.has(:key(29))
-    last_text = if is_text { spans[best.keys.size - 1] } else { none }
-    is_tap = is_plain(best) and best.effect is :key(key) and not modifiers.has(key)
-    last_tap = if is_tap { first } else { none }
+    // It waits for the presses before it, and for the bindings that could win.
+    rivals = candidates.filter(binding => rank(binding) >= rank(best))
+    var sent = max(first.down + 1, held.last()?.sent else 0)
+    while sent < inputs.size and rivals.any(rival => is_open(rival, timing, spans, inputs, sent)) {
+      sent += 1
+    }
 
-    held.push(Held { effect: best.effect, down: first.down, up: first_up(spans[..best.keys.size]) })
+    up = first_up(spans[..best.keys.size])
+    next = Held { effect: best.effect, is_hold: best.trigger == :held, down: first.down, up, sent }
+    end_rolled(edit held, next, timing, inputs)
+
+    // In these sessions, every key but Escape and the modifiers is text, and Control is the only
+    // modifier but Shift.
+    own = keys_of(best.effect)
+    types = own.last() is some(key) and not modifiers.has(key)
+    has_control = own.has(29)
+      or held.any(each => each.acts_on(first.down, sent) and keys_of(each.effect).has(29))
+    is_text = types and not own.has(1) and not has_control
+    last_text = if is_text { spans[best.keys.size - 1] } else { none }
+    last_tap = if is_plain(best) and types { first } else { none }
+
+    held.push(next)
     spans.remove_range(0, best.keys.size)
   }
 
   held
 }
 
-// The virtual keys that are meant to be down just after an input.
+// The virtual keys that are meant to be down just after an input, if no combination ended early.
 fn down_after(held: [Held], at: Int) -> Set<KeyCode> {
-  var down = Set<KeyCode>()
-  for each in held {
-    if each.effect is :key(key) and each.down <= at < each.up { down.add(key) }
-  }
-
-  down
+  Set.of(held.filter(each => each.down <= at < each.up).flat_map(each => keys_of(each.effect)))
 }
 
 fn expected_keypresses(held: [Held]) -> List<Keypress> {
-  held.filter_map(each => {
-    :key(key) = each.effect else return none
-    down = down_after(held, each.down - 1)
-    under = modifiers.filter(modifier => down.has(modifier))
-    if under.has(key) { none } else { some(Keypress { key, modifiers: under }) }
-  })
-}
-
-fn keypresses_in(events: [KeyEvent]) -> List<Keypress> {
-  var down = Set<KeyCode>(), keypresses = List<Keypress>()
-  for event in events {
-    if event.motion == :release {
-      down.swap_remove(event.key)
-    } else {
-      keypresses.push(Keypress { key: event.key, modifiers: down.keys().sorted() })
-      if modifiers.has(event.key) { down.add(event.key) }
+  var keypresses = List<Keypress>()
+  for at, each in held {
+    var down = held[..at]
+      .filter(earlier => earlier.acts_on(each.down, each.sent))
+      .flat_map(earlier => keys_of(earlier.effect))
+    for key in keys_of(each.effect) {
+      under = modifiers.filter(modifier => down.has(modifier))
+      if not under.has(key) { keypresses.push(Keypress { key, modifiers: under }) }
+      down.push(key)
     }
   }
 
@@ -121,14 +180,14 @@ data Trial { timing: Timing, bindings: List<Binding>, inputs: List<Input> }
 fn random_trial(edit rng: random.Rng) -> Trial {
   timing = random_timing(edit rng)
   steps = gaps(timing)
-  bindings = random_keymap(edit rng, any_effects)
+  bindings = any_keymap(edit rng)
   inputs = random_session(edit rng, steps[..4 + rng.below(steps.size - 3)])  // Some are all fast.
   Trial { timing, bindings, inputs }
 }
 
 test "applications get the keys and modifiers that hindsight says" (seed: Int) {
   var rng = random.new(seed)
-  for _ in 0..80 {
+  for _ in 0..160 {
     Trial { timing, bindings, inputs } = random_trial(edit rng)
     sent = run(bindings, timing, inputs, :punctual)
     expect keypresses_in(sent) == expected_keypresses(meanings(bindings, timing, inputs))
@@ -137,7 +196,7 @@ test "applications get the keys and modifiers that hindsight says" (seed: Int) {
 
 test "a virtual key is down for as long as hindsight says" (seed: Int) {
   var rng = random.new(seed)
-  for _ in 0..80 {
+  for _ in 0..160 {
     Trial { timing, bindings, inputs } = random_trial(edit rng)
     held = meanings(bindings, timing, inputs)
     var down = Set<KeyCode>()
@@ -149,7 +208,9 @@ test "a virtual key is down for as long as hindsight says" (seed: Int) {
       // While a press is held back, it's missing, and a modifier may be waiting for it.
       meant = down_after(held, at)
       expect down.all(key => meant.has(key) or modifiers.has(key))
-      if output.deadline is none { expect down == meant }
+      if output.deadline is none {
+        expect down == down_after(held.filter(each => not each.has_ended_by(at)), at)
+      }
     }
   }
 }

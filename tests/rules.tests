@@ -3,8 +3,8 @@
 import random
 import taphold { Binding, KeyCode, KeyEvent, Timing }
 import ./sessions {
-  Input, any_effects, gaps, letters, modes, modifiers, pick, presses_in, random_keymap,
-  random_session, random_timing, run,
+  Input, any_effects, any_keymap, combinations, gaps, keypresses_in, letters, modes, modifiers,
+  pick, presses_in, random_keymap, random_session, random_timing, run,
 }
 
 fn typed(events: [KeyEvent]) -> List<KeyCode> {
@@ -17,9 +17,9 @@ fn pressed_letters(inputs: [Input]) -> List<KeyCode> {
 
 test "every press gets one release, even if time goes backward" (seed: Int) {
   var rng = random.new(seed)
-  for _ in 0..80 {
+  for _ in 0..160 {
     timing = random_timing(edit rng)
-    bindings = random_keymap(edit rng, any_effects)
+    bindings = any_keymap(edit rng)
     inputs = random_session(edit rng, gaps(timing) + [-250ms])
     var down = Set<KeyCode>()
     for event in run(bindings, timing, inputs, :punctual) {
@@ -103,11 +103,38 @@ test "rolled typing presses no modifier, even where it's taken for a chord" (see
   }
 }
 
-test "an early or missed timer changes nothing" (seed: Int) {
+test "in rolled typing, no key has a modifier but its own combination's" (seed: Int) {
   var rng = random.new(seed)
   for _ in 0..80 {
     timing = random_timing(edit rng)
-    bindings = random_keymap(edit rng, any_effects)
+    bindings = any_keymap(edit rng).filter(binding => not dedicates_key(binding))
+    sent = run(bindings, timing, rolling_session(edit rng, timing), :punctual)
+    for press in keypresses_in(sent) {
+      expect press.modifiers.is_empty()
+        or combinations.any(both => both.key == press.key and press.modifiers == [both.modifier])
+    }
+  }
+}
+
+test "a combination's key never goes down without its modifier" (seed: Int) {
+  var rng = random.new(seed)
+  for _ in 0..80 {
+    timing = random_timing(edit rng)
+    bindings = any_keymap(edit rng)
+    inputs = random_session(edit rng, gaps(timing) + [-250ms])
+    for press in keypresses_in(run(bindings, timing, inputs, :punctual)) {
+      for both in combinations[..3] {
+        if press.key == both.key { expect press.modifiers.has(both.modifier) }
+      }
+    }
+  }
+}
+
+test "an early or missed timer changes nothing" (seed: Int) {
+  var rng = random.new(seed)
+  for _ in 0..160 {
+    timing = random_timing(edit rng)
+    bindings = any_keymap(edit rng)
     inputs = random_session(edit rng, gaps(timing))
     sent = run(bindings, timing, inputs, :punctual)
     expect run(bindings, timing, inputs, :restless) == sent

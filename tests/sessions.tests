@@ -1,7 +1,7 @@
 // Makes random keymaps and typing, and runs them through the library.
 
 import random
-import taphold { Binding, Effect, KeyCode, KeyEvent, Output, Resolver, Timing }
+import taphold { Binding, Combination, Effect, KeyCode, KeyEvent, Output, Resolver, Timing }
 import ./typist
 
 // There are few keys, so that chords, holds and layers often collide.
@@ -10,6 +10,14 @@ pub const modifiers: List<KeyCode> = [29, 42]
 const real_shift: KeyCode = 42
 pub const modes: List<Effect> = [:key(29), :key(42), :layer(1), :layer(2), :layer(255)]
 pub const any_effects: List<Effect> = modes + [:key(30), :key(31), :key(1), :layer(0)]
+
+// The first three have keys that nothing else sends.
+pub const combinations: List<Combination> = [
+  Combination { modifier: 42, key: 10 },
+  Combination { modifier: 42, key: 11 },
+  Combination { modifier: 29, key: 44 },
+  Combination { modifier: 29, key: 33 },
+]
 
 // The chord time may be shorter than the tap time, longer or the same.
 const timings: List<Timing> = [
@@ -76,6 +84,23 @@ pub fn random_keymap(edit rng: random.Rng, pressed_effects: [Effect]) -> List<Bi
   bindings
 }
 
+// A keymap with every kind of effect, except that half of them have no combination.
+pub fn any_keymap(edit rng: random.Rng) -> List<Binding> {
+  var bindings = random_keymap(edit rng, any_effects)
+  if rng.below(2) == 0 { return bindings }
+
+  for at in 0..bindings.size {
+    if rng.below(2) == 0 { continue }
+
+    var changed = copy bindings
+    changed[at].effect = :combination(pick(edit rng, combinations))
+    _ = Resolver.new(changed, typist.timing) catch _ { continue }
+    bindings = changed
+  }
+
+  bindings
+}
+
 // Presses and releases letters at random, in some sessions with a real Shift, and ends with all of
 // them up. Now and then the keyboard is unplugged, or a key repeats its last motion.
 pub fn random_session(edit rng: random.Rng, steps: [Duration]) -> List<Input> {
@@ -97,6 +122,23 @@ pub fn random_session(edit rng: random.Rng, steps: [Duration]) -> List<Input> {
   }
 
   inputs
+}
+
+// What an application gets: a key, and the modifiers that were down before it.
+pub data Keypress { key: KeyCode, modifiers: List<KeyCode> }
+
+pub fn keypresses_in(events: [KeyEvent]) -> List<Keypress> {
+  var down = Set<KeyCode>(), keypresses = List<Keypress>()
+  for event in events {
+    if event.motion == :release {
+      down.swap_remove(event.key)
+    } else {
+      keypresses.push(Keypress { key: event.key, modifiers: down.keys().sorted() })
+      if modifiers.has(event.key) { down.add(event.key) }
+    }
+  }
+
+  keypresses
 }
 
 // A restless timer wakes the daemon just before each event, and a broken one never does.
