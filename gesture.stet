@@ -1,7 +1,7 @@
 // Tells what the typist meant, from the timing and the release order of their keys.
 
 import ./keymap { Binding, Keymap, Layer, Timing }
-import ./keys { KeyCode, is_modifier }
+import ./keys { KeyCode }
 import ./typing { Context }
 
 // When an event happened. `order` counts the inputs, since several may have the same time.
@@ -100,13 +100,13 @@ pub fn decide(
     }
   }
 
-  // **Rolls are typing.** A rolled stroke is never part of a hold. It's only a modifier if the
-  // keymap makes that key a plain one, like a real Shift.
+  // **Rolls are typing.** A rolled stroke is never part of a hold. It's only a modifier or a
+  // combination if the keymap makes that key a plain one, like a real Shift.
   claim if result is :bound(index) and keymap.bindings.get(index) is some(binding) {
     every at in 0..binding.keys.size {
       if is_rolled(strokes, at, keymap.timing.tap_time) {
         binding.trigger == :pressed
-          and (binding.keys.size == 1 or not (binding.effect is :key(key) and is_modifier(key)))
+          and (binding.keys.size == 1 or not binding.effect.has_modifier())
       }
     }
   }

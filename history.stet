@@ -3,7 +3,7 @@
 import ./gesture { Stamp, Stroke }
 import ./keymap { Effect, Keymap, leads_to_modifier }
 import ./keys { KeyCode, KeyEvent, is_modifier, is_shift, is_text }
-import ./virtual_keyboard { is_down_after }
+import ./virtual_keyboard { is_down_after, is_part_of }
 
 // `tick` only says what time it is. A press of a key that's already down counts as one.
 pub type Action = tick | press(KeyCode) | release(KeyCode) | release_all
@@ -97,8 +97,8 @@ pub spec fn is_down_at(inputs: [Input], press: Int, at: Int) -> Bool {
 
 // Whether the press at `press` may have this effect: as its own key unless the keymap replaces
 // that, or by a binding whose layer an earlier key is holding. A binding that's held needs a
-// deliberate hold. So does any other that's a modifier, unless the keymap makes that one key a
-// plain modifier, like a real Shift.
+// deliberate hold. So does any other that's a modifier or a combination, unless the keymap makes
+// that one key a plain one, like a real Shift.
 pub spec fn may_mean(keymap: Keymap, inputs: [Input], press: Int, effect: Effect) -> Bool {
   decreases press
 
@@ -108,8 +108,7 @@ pub spec fn may_mean(keymap: Keymap, inputs: [Input], press: Int, effect: Effect
     binding.effect == effect
       and binding.keys.has(key)
       and (is_held(inputs, press, keymap.timing.tap_time)
-        or (binding.trigger == :pressed
-          and (binding.keys.size == 1 or not (effect is :key(sent) and is_modifier(sent)))))
+        or (binding.trigger == :pressed and (binding.keys.size == 1 or not effect.has_modifier())))
       and (binding.layer == 0 or any earlier in 0..press {
         is_down_at(inputs, earlier, press)
           and may_mean(keymap, inputs, earlier, :layer(binding.layer))
@@ -139,8 +138,35 @@ pub spec fn is_asked_for(keymap: Keymap, inputs: [Input], press: Int, effect: Ef
     }
 }
 
-// Whether the press at `press` may type `key` after these events. Each modifier that they leave
-// down has to be what an earlier key may mean, which was still down when this one was pressed.
+// Whether the press at `press` may put this modifier on later keys. It may if it means just that,
+// but a combination has to be deliberately held, and so not rolled.
+pub spec fn may_lend(keymap: Keymap, inputs: [Input], press: Int, modifier: KeyCode) -> Bool {
+  may_mean(keymap, inputs, press, :key(modifier))
+    or (is_held(inputs, press, keymap.timing.tap_time) and any effect: Effect {
+      effect.holds(modifier) and may_mean(keymap, inputs, press, effect)
+    })
+}
+
+// Whether each modifier among these keys is the effect's own, or is lent to the press at `press`.
+pub spec fn are_lent(
+  keymap: Keymap,
+  inputs: [Input],
+  press: Int,
+  effect: Effect,
+  down: [KeyCode],
+) -> Bool {
+  every modifier: KeyCode {
+    if is_modifier(modifier) and down.has(modifier) and not effect.holds(modifier) {
+      any earlier in 0..press {
+        is_down_at(inputs, earlier, press) and may_lend(keymap, inputs, earlier, modifier)
+      }
+    }
+  }
+}
+
+// Whether the press at `press` may type `key` after these events. If that's by a combination, they
+// have to leave its modifier down. Any other that they leave down has to be lent by an earlier key,
+// which was still down when this one was pressed.
 pub spec fn may_type(
   keymap: Keymap,
   inputs: [Input],
@@ -149,12 +175,19 @@ pub spec fn may_type(
   key: KeyCode,
 ) -> Bool {
   opaque
-  may_mean(keymap, inputs, press, :key(key)) and every modifier: KeyCode {
-    if is_modifier(modifier) and is_down_after(events, modifier) == true {
-      any earlier in 0..press {
-        is_down_at(inputs, earlier, press) and may_mean(keymap, inputs, earlier, :key(modifier))
+  any effect: Effect {
+    effect.holds(key)
+      and may_mean(keymap, inputs, press, effect)
+      and (if effect is :combination(both) and key == both.key {
+        is_down_after(events, both.modifier) == true
+      })
+      and every modifier: KeyCode {
+        if is_modifier(modifier) and is_down_after(events, modifier) == true {
+          (effect.holds(modifier) and modifier != key) or any earlier in 0..press {
+            is_down_at(inputs, earlier, press) and may_lend(keymap, inputs, earlier, modifier)
+          }
+        }
       }
-    }
   }
 }
 
@@ -173,10 +206,14 @@ pub spec fn is_explained(
   }
 }
 
-// Whether an effect is a text key, and these events leave no modifier on it but Shift.
+// Whether an effect types a text key, and neither it nor these events put a modifier on that but
+// Shift.
 pub spec fn is_text_after(events: [KeyEvent], effect: Effect) -> Bool {
-  effect is :key(key) and is_text(key) and every modifier: KeyCode {
-    if is_modifier(modifier) and is_down_after(events, modifier) == true { is_shift(modifier) }
+  effect.main_key() is some(key) and is_text(key) and every modifier: KeyCode {
+    if is_modifier(modifier)
+        and (effect.holds(modifier) or is_down_after(events, modifier) == true) {
+      is_shift(modifier)
+    }
   }
 }
 
@@ -205,13 +242,28 @@ pub proof fn a_roll_is_not_held(
   claim if is_roll(inputs, first, second, up, tap_time) { not is_held(inputs, first, tap_time) }
 }
 
+// **Rolls are typing,** even from a combination. A rolled key only puts a modifier on later keys if
+// it's that modifier alone, like a real Shift.
+pub proof fn a_rolled_combination_lends_nothing(
+  keymap: Keymap,
+  inputs: [Input],
+  first: Int,
+  second: Int,
+  up: Int,
+  modifier: KeyCode,
+) {
+  require is_roll(inputs, first, second, up, keymap.timing.tap_time)
+
+  claim may_lend(keymap, inputs, first, modifier) == may_mean(keymap, inputs, first, :key(modifier))
+}
+
 // **Rolls are typing,** even where they turn layers on.
-pub proof fn a_modifier_is_asked_for(keymap: Keymap, inputs: [Input], press: Int, key: KeyCode) {
-  claim if is_modifier(key) and may_mean(keymap, inputs, press, :key(key)) {
-    is_asked_for(keymap, inputs, press, :key(key))
+pub proof fn a_modifier_is_asked_for(keymap: Keymap, inputs: [Input], press: Int, effect: Effect) {
+  claim if effect.has_modifier() and may_mean(keymap, inputs, press, effect) {
+    is_asked_for(keymap, inputs, press, effect)
   }
 
-  the_way_to_a_modifier_is_asked_for(keymap, inputs, press, :key(key))
+  the_way_to_a_modifier_is_asked_for(keymap, inputs, press, effect)
 }
 
 proof fn the_way_to_a_modifier_is_asked_for(
@@ -275,6 +327,22 @@ pub proof fn an_explanation_is_final(
   claim if is_explained(keymap, inputs, events, causes) {
     is_explained(keymap, inputs + [next], events, causes)
   }
+}
+
+// What the virtual keyboard sends for an effect is what its press may type.
+pub proof fn a_part_may_be_typed(
+  keymap: Keymap,
+  inputs: [Input],
+  press: Int,
+  effect: Effect,
+  under: [KeyCode],
+  events: [KeyEvent],
+  key: KeyCode,
+) {
+  require may_mean(keymap, inputs, press, effect)
+  require are_lent(keymap, inputs, press, effect, under)
+
+  claim if is_part_of(effect, under, events, key) { may_type(keymap, inputs, press, events, key) }
 }
 
 // What looks like a hold among the waiting strokes is one among the caller's inputs.

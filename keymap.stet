@@ -26,6 +26,19 @@ pub fn Effect.holds(self, key: KeyCode) -> Bool {
   self == :key(key) or (self is :combination(both) and (both.modifier == key or both.key == key))
 }
 
+pub spec fn Effect.is_well_formed(self) -> Bool {
+  if self is :combination(both) {
+    is_modifier(both.modifier) and not is_modifier(both.key)
+  } else {
+    true
+  }
+}
+
+// Whether an effect presses a modifier, by itself or in a combination.
+pub spec fn Effect.has_modifier(self) -> Bool {
+  self is :combination(_) or (self is :key(key) and is_modifier(key))
+}
+
 // `pressed` is how an ordinary key acts. `held` needs a deliberate hold: the key stays down for the
 // tap time, or other keys go down and all come up again while it's down. A chord is only held if
 // its keys all stay down for the tap time.
@@ -92,6 +105,7 @@ pub type Keymap {
 }
   claim @timing.tap_time > 0s and @timing.chord_time > 0s
   claim every binding in @bindings { not binding.keys.is_empty() }
+  claim every binding in @bindings { binding.effect.is_well_formed() }
   // The only way to a modifier without a hold is one key at a time, through `modifier_layers`.
   claim every binding in @bindings {
     if binding.trigger == :pressed and leads_to_modifier(binding.effect, @modifier_layers) {

@@ -82,6 +82,7 @@ pub type Resolver {
   claim every key: KeyCode {
     @keyboard.down.count_of(key) == @active.count(active => active.effect.holds(key))
   }
+  claim every active in @active { active.effect.is_well_formed() }
   claim every stroke in @waiting { stroke.release is not none or @real_down.has(stroke.key) }
   claim every active in @active {
     not active.keys.is_empty()
@@ -110,6 +111,12 @@ pub type Resolver {
         active.press,
         if active.release is some(up) { up.order } else { @inputs.size },
       )
+  }
+  // It also knows enough to tell whether it may have been rolled.
+  claim every active in @active {
+    @inputs[active.press].time == active.press_time
+      and (active.trigger == :pressed
+        or history.is_held(@inputs, active.press, @keymap.timing.tap_time))
   }
   // So each press that goes out has only the modifiers that real keys were holding for it.
   claim is_explained(@keymap, @inputs, @keyboard.events(), @causes)
@@ -195,7 +202,9 @@ spec fn Resolver.has_released_promptly(self) -> Bool {
     if is_down_after(@keyboard.sent, key) == true
         and (@waiting.is_empty() or not keys.is_modifier(key)) {
       any press in 0..@inputs.size {
-        is_down_at(@inputs, press, @inputs.size) and may_mean(@keymap, @inputs, press, :key(key))
+        is_down_at(@inputs, press, @inputs.size) and any effect: Effect {
+          effect.holds(key) and may_mean(@keymap, @inputs, press, effect)
+        }
       }
     }
   }
@@ -465,6 +474,9 @@ fn Resolver.start(edit self, count: Size, trigger: Trigger, effect: Effect) {
   require 1 <= count <= @waiting.size
   proved require @keymap.allows(@waiting[..count].map(stroke => stroke.key), effect)
   proved require may_mean(@keymap, @inputs, @waiting[0].press.order, effect)
+  proved require effect.is_well_formed()
+  proved require trigger == :pressed
+    or history.is_held(@inputs, @waiting[0].press.order, @keymap.timing.tap_time)
   proved require if @is_waiting_in_run() {
     @keymap.allows_in_run(@waiting[..count].map(stroke => stroke.key), effect)
   }
@@ -478,7 +490,8 @@ fn Resolver.start(edit self, count: Size, trigger: Trigger, effect: Effect) {
 
   spec press = @waiting[0].press.order
   spec before = @keyboard.events()
-  prove if effect is :key(key) { may_type(@keymap, @inputs, press, before, key) }
+  spec under = @keyboard.down
+  prove if history.is_text_after(before, effect) { typing.types_text(effect, @keyboard.down) }
 
   strokes = @waiting[..count]
   release = strokes.filter_map(stroke => stroke.release).min_by(stamp => stamp.order)
@@ -507,8 +520,7 @@ fn Resolver.start(edit self, count: Size, trigger: Trigger, effect: Effect) {
   @decided = proof_only(@decided + [active])
   @active.push(active)
   @waiting.remove_range(0, count)
-  if effect is :combination(both) { @keyboard.press(both.modifier) }
-  if effect.main_key() is some(key) { @keyboard.press(key) }
+  @keyboard.press_effect(effect)
   @causes = proof_only(@causes + range_list(@causes.size, @keyboard.events().size).map(_ => press))
 
   prove every at in 0..before.size { @keyboard.events()[..at] == before[..at] }
@@ -516,6 +528,16 @@ fn Resolver.start(edit self, count: Size, trigger: Trigger, effect: Effect) {
     if @keyboard.events()[at].motion == :press {
       may_type(@keymap, @inputs, press, @keyboard.events()[..at], @keyboard.events()[at].key)
     }
+  } by {
+    history.a_part_may_be_typed(
+      @keymap,
+      @inputs,
+      press,
+      effect,
+      under,
+      @keyboard.events()[..at],
+      @keyboard.events()[at].key,
+    )
   }
 }
 
@@ -524,43 +546,58 @@ fn Resolver.end_finished(edit self) {
   claim @keyboard.sent == old @keyboard.sent
   claim every active in @active { not active.is_finished(@waiting) }
 
-  while @active.find_last_where(active => active.is_finished(@waiting)) is some(at) { @end(at) }
+  while @active.find_last_where(active => active.is_finished(@waiting)) is some(at) {
+    @keyboard.release_effect(@active.remove(at).effect)
+  }
 }
 
 // Keeps a combination's modifier off the next key, which is about to have this effect, in case the
 // two are a roll. That key can't wait to find out, since it may be in a run.
 fn Resolver.end_rolled(edit self, next: Effect) {
   require not @waiting.is_empty()
+  proved require every active in @active { not active.is_finished(@waiting) }
 
-  while @active.find_last_where(active => @would_spill(active, next)) is some(at) { @end(at) }
+  claim history.are_lent(@keymap, @inputs, @waiting[0].press.order, next, @keyboard.down)
+  claim @keyboard.sent == old @keyboard.sent
+
+  time = @waiting[0].press.time
+  while @active.find_last_where(active => @would_spill(active, next, time)) is some(at) {
+    @keyboard.release_effect(@active.remove(at).effect)
+  }
+
+  spec press = @waiting[0].press.order
+  prove every active in @active { is_down_at(@inputs, active.press, press) }
+  prove every active in @active {
+    if active.effect is :combination(_) and not @may_be_rolled(active, time) {
+      history.is_held(@inputs, active.press, @keymap.timing.tap_time)
+    }
+  }
+
+  prove every modifier: KeyCode {
+    if keys.is_modifier(modifier) and @keyboard.down.has(modifier) and not next.holds(modifier) {
+      any active in @active {
+        active.effect.holds(modifier) and not @may_be_rolled(active, time)
+      }
+    }
+  }
 }
 
-// Whether a combination that may be rolled would give the next key a modifier that it wouldn't
-// have anyway.
-fn Resolver.would_spill(self, active: Active, next: Effect) -> Bool {
-  require not @waiting.is_empty()
-
+// Whether a combination that may be rolled would give a key that was pressed at `time` a modifier
+// that it wouldn't have anyway.
+fn Resolver.would_spill(self, active: Active, next: Effect, time: Moment) -> Bool {
   active.effect is :combination(both)
-    and @may_be_rolled(active)
+    and @may_be_rolled(active, time)
     and not next.holds(both.modifier)
-    and not @active.any(other => other.effect.holds(both.modifier) and not @may_be_rolled(other))
+    and not @active.any(
+      other => other.effect.holds(both.modifier) and not @may_be_rolled(other, time)
+    )
 }
 
-// Whether this is a combination that hadn't been deliberately held when the next key went down.
-fn Resolver.may_be_rolled(self, active: Active) -> Bool {
-  require not @waiting.is_empty()
-
+// Whether this is a combination that hadn't been deliberately held by `time`.
+fn Resolver.may_be_rolled(self, active: Active, time: Moment) -> Bool {
   active.effect is :combination(_)
     and active.trigger == :pressed
-    and @waiting[0].press.time - active.press_time < @keymap.timing.tap_time
-}
-
-fn Resolver.end(edit self, at: Size) {
-  require at < @active.size
-
-  effect = @active.remove(at).effect
-  if effect.main_key() is some(key) { @keyboard.release(key) }
-  if effect is :combination(both) { @keyboard.release(both.modifier) }
+    and time - active.press_time < @keymap.timing.tap_time
 }
 
 // A modifier or a layer has to last for the waiting strokes that were pressed under it. Any other

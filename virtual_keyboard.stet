@@ -1,5 +1,6 @@
 // The keyboard that applications see. Every event that the library returns is made here.
 
+import ./keymap { Effect }
 import ./keys { KeyCode, KeyEvent, is_modifier }
 
 // Whether `key` is down after these events, or none if it was ever pressed while down or released
@@ -16,6 +17,20 @@ pub spec fn letters(events: [KeyEvent]) -> [KeyCode] {
   events
     .filter(event => event.motion == :press and not is_modifier(event.key))
     .map(event => event.key)
+}
+
+// Whether an effect may press `key` after these events. A combination's key needs its modifier to
+// be down, and no modifier is down but the effect's own and those in `under`.
+pub spec fn is_part_of(effect: Effect, under: [KeyCode], events: [KeyEvent], key: KeyCode) -> Bool {
+  effect.holds(key)
+    and (if effect is :combination(both) and key == both.key {
+      is_down_after(events, both.modifier) == true
+    })
+    and every modifier: KeyCode {
+      if is_modifier(modifier) and is_down_after(events, modifier) == true {
+        modifier != key and (effect.holds(modifier) or under.has(modifier))
+      }
+    }
 }
 
 pub type VirtualKeyboard {
@@ -45,6 +60,50 @@ pub fn VirtualKeyboard.press(edit self, key: KeyCode) {
   }
 
   @down.push(key)
+}
+
+// Presses the keys that an effect holds, starting with a combination's modifier.
+pub fn VirtualKeyboard.press_effect(edit self, effect: Effect) {
+  proved require effect.is_well_formed()
+
+  claim every key: KeyCode {
+    @down.count_of(key) == (old @down).count_of(key) + if effect.holds(key) { 1 } else { 0 }
+  }
+
+  claim @sent == old @sent and (old @events()).is_prefix_of(@events())
+  claim @typed()
+    == if effect.main_key() is some(key) and not is_modifier(key) {
+      old @typed() + [key]
+    } else {
+      old @typed()
+    }
+
+  // **Combinations are whole.**
+  claim every at in (old @events()).size..@events().size {
+    if @events()[at].motion == :press {
+      is_part_of(effect, old @down, @events()[..at], @events()[at].key)
+    }
+  }
+
+  if effect is :combination(both) { @press(both.modifier) }
+  if effect.main_key() is some(key) { @press(key) }
+}
+
+// Undoes one `press_effect`, in the other order.
+pub fn VirtualKeyboard.release_effect(edit self, effect: Effect) {
+  proved require effect.is_well_formed()
+  proved require every key: KeyCode {
+    if effect.holds(key) { @down.has(key) }
+  }
+
+  claim every key: KeyCode {
+    @down.count_of(key) == (old @down).count_of(key) - if effect.holds(key) { 1 } else { 0 }
+  }
+
+  claim @typed() == old @typed() and @sent == old @sent
+
+  if effect.main_key() is some(key) { @release(key) }
+  if effect is :combination(both) { @release(both.modifier) }
 }
 
 // Undoes one `press`. The key comes up when nothing else holds it.

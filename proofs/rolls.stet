@@ -3,14 +3,14 @@
 
 part of taphold
 
-// Whether a key is a modifier without being held, by itself or by a binding in this layer.
+// Whether a key presses a modifier without being held, by itself or by a binding in this layer.
+// That includes a combination, whose modifier `may_type` keeps off the key that it's rolled into.
 spec fn Resolver.is_plain_modifier(self, key: KeyCode, layer: Layer) -> Bool {
   (keys.is_modifier(key) and not @keymap.replaces(key)) or any binding in @keymap.bindings {
     binding.layer == layer
       and binding.keys == [key]
       and binding.trigger == :pressed
-      and binding.effect is :key(sent)
-      and keys.is_modifier(sent)
+      and binding.effect.has_modifier()
   }
 }
 
@@ -56,13 +56,13 @@ fn Resolver.roll(edit self, first: KeyCode, second: KeyCode, times: [Moment; 4])
     if is_down_at(@inputs, earlier, start + 4) { earlier == start + 1 }
   }
 
-  prove every key: KeyCode {
-    if keys.is_modifier(key) { not may_mean(@keymap, @inputs, start + 4, :key(key)) }
+  prove every effect: Effect {
+    if effect.has_modifier() { not may_mean(@keymap, @inputs, start + 4, effect) }
   }
 
   prove every press in start..@inputs.size {
-    every key: KeyCode {
-      if keys.is_modifier(key) { not may_mean(@keymap, @inputs, press, :key(key)) }
+    every effect: Effect {
+      if effect.has_modifier() { not may_mean(@keymap, @inputs, press, effect) }
     }
   }
 
