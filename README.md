@@ -36,7 +36,8 @@ taphold_Binding keymap[] = {
     HELD(0, SEND(KEY_LEFTCTRL), KEY_F),       // F is Control if held, and still F if tapped.
     PRESSED(0, SEND(KEY_ESC), KEY_J, KEY_K),  // J and K together are Escape.
     HELD(0, LAYER(1), KEY_SPACE),             // Holding Space turns on layer 1,
-    PRESSED(1, SEND(KEY_DOWN), KEY_J),        // where J is the down arrow.
+    PRESSED(1, SEND(KEY_DOWN), KEY_J),        // where J is the down arrow,
+    PRESSED(1, COMBINATION(KEY_LEFTSHIFT, KEY_9), KEY_U),  // and U is "(".
 };
 taphold_Timing timing = {.tap_time = MS(200), .chord_time = MS(40)};
 ```
@@ -71,8 +72,22 @@ Of the bindings that match, the one with most keys wins, then the one in the hig
 on, and then held over pressed. So bind a key both ways to change its tap too. If none matches, the
 key stands for itself.
 
-A fast roll can look just like a pressed chord. So a keymap is refused if one is a modifier, or turns
-on a layer where a modifier can be reached with no hold. Make that chord held.
+A fast roll can look just like a pressed chord. So a keymap is refused if one is a modifier or a
+combination, or turns on a layer where either can be reached with no hold. Make that chord held.
+
+## Type a parenthesis or undo
+
+A combination is one modifier and one other key, such as `COMBINATION(KEY_LEFTCTRL, KEY_Z)`. A
+keymap is refused if the first isn't a modifier, or the second is. Under Space, the daemon has "("
+on U, ")" on I and Control+Z on Z.
+
+The modifier goes down and then the key. They stay down for the desktop to repeat, and come up in
+the other order when you let go. Modifiers that you're already holding apply as well. For runs and
+repeats, below, a combination counts as its key with its modifier on it.
+
+**Rolling on to the next key ends a combination early,** so "(" rolled into A is "(a". That goes for
+a key that's pressed within the tap time of a pressed combination. Once you've held one
+deliberately, it stays down, and its modifier acts on other keys too.
 
 ## Keep letters as letters while typing
 
@@ -113,13 +128,16 @@ calls:
   happens to the layers. Whenever no real key is down, no virtual key is. After any call, a virtual
   key is down only if a real key that may mean it is, though a modifier may stay down while a press
   is held back.
+- **Combinations are whole.** A key that's sent as part of a combination goes down only while that
+  combination's modifier is down.
 - **Order.** Each real press is used once, in its turn, as itself or as part of a binding that names
   it. The letters returned are exactly those decisions' letters, in that order. No call changes the
   keymap.
 - **Rolls are typing.** A modifier is only pressed for a real key that's a plain modifier, like
-  Shift, or that was deliberately held. If it's only a plain modifier in some layer, that layer was
-  turned on by a hold or by a key of its own, and so on down to layer 0. A modifier only acts on keys
-  that were pressed while its own key was down.
+  Shift, or a plain combination, or that was deliberately held. If it's only plain in some layer, that
+  layer was turned on by a hold or by a key of its own, and so on down to layer 0. Apart from a
+  combination's own key, a modifier only acts on keys that were pressed while its real key was down. A
+  combination's only does so if that key was deliberately held.
 
   A key is never held if it comes up within the tap time while a later one is still down, or by
   `release_all`, unless some call has already given a time at which its tap time was over. This is
@@ -134,8 +152,9 @@ calls:
   keys before it are decided.
 
 [proofs/rolls.stet](proofs/rolls.stet) also proves the plainest case by itself. With every key up,
-push a roll of two keys, each down for less than the tap time, and no modifier is pressed. That leaves
-out a plain modifier of layer 0, and one of a layer that the first key turns on just by being pressed.
+push a roll of two keys, each down for less than the tap time, and no modifier is pressed. That
+leaves out a plain modifier or combination of layer 0, and one of a layer that the first key turns
+on just by being pressed.
 
 These are proved of one decision, and only tested of whole sessions:
 
@@ -148,17 +167,18 @@ These are proved of one decision, and only tested of whole sessions:
 
 The proofs say when a binding may take effect, and not that it must. So it's only tested that a hold
 or a chord is recognized, and on time, that a modifier or a layer covers all the keys pressed under
-it, that a virtual key stays down as long as its real one, and that a chord ends when any of its keys
-comes up. Also only tested: that a chord's keys went down within the chord time and stayed together
-long enough, that a run ends when it should, which presses are repeats, which keymaps are accepted,
-and which keys count as modifiers, Shift or text, which the claims take from the code. Nothing is
-proved of the daemon.
+it, that a virtual key stays down as long as its real one, and that a chord ends when any of its
+keys comes up. Also only tested: that a combination's key comes up before its modifier, that one
+ends early only where it has to, that a chord's keys went down within the chord time and stayed
+together long enough, that a run ends when it should, which presses are repeats, which keymaps are
+accepted, and which keys count as modifiers, Shift or text, which the claims take from the code.
+Nothing is proved of the daemon.
 
 The tests have examples, random sessions for each rule, and a comparison with a plain version that
 sees the whole session at once. The sessions include a real Shift, `release_all`, early and missed
-timers, marks, typing and repeat times, and a chord time that's shorter than the tap time, equal or
-longer. test/hosts.sh tests the C callers under sanitizers, and the daemon through pipes. Nothing has
-been tried on a real keyboard.
+timers, marks, combinations, typing and repeat times, and a chord time that's shorter than the tap
+time, equal or longer. test/hosts.sh tests the C callers under sanitizers, and the daemon through
+pipes. Nothing has been tried on a real keyboard.
 
 Arguments from C are checked at run time. An invalid enum, a time beyond ±2⁵⁹ µs or a timing beyond
 ±2⁶⁰ µs aborts, so don't pass `INT64_MAX` for "never". The count of inputs also aborts if it
