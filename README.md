@@ -33,10 +33,10 @@ effect and its keys. These macros are in [hosts/c/bindings.h](hosts/c/bindings.h
 
 ```c
 taphold_Binding keymap[] = {
-    HELD(0, SEND(KEY_LEFTCTRL), KEY_F),       // F is Control if held, and still F if tapped.
-    PRESSED(0, SEND(KEY_ESC), KEY_J, KEY_K),  // J and K together are Escape.
-    HELD(0, LAYER(1), KEY_SPACE),             // Holding Space turns on layer 1,
-    PRESSED(1, SEND(KEY_DOWN), KEY_J),        // where J is the down arrow,
+    HELD(0, SEND(KEY_LEFTCTRL), KEY_F),                    // F is Control if held, and F if tapped.
+    PRESSED(0, SEND(KEY_ESC), KEY_J, KEY_K),               // J and K together are Escape.
+    HELD(0, LAYER(1), KEY_SPACE),                          // Holding Space turns on layer 1,
+    PRESSED(1, SEND(KEY_DOWN), KEY_J),                     // where J is the down arrow,
     PRESSED(1, COMBINATION(KEY_LEFTSHIFT, KEY_9), KEY_U),  // and U is "(".
 };
 taphold_Timing timing = {.tap_time = MS(200), .chord_time = MS(40)};
@@ -134,10 +134,10 @@ calls:
   it. The letters returned are exactly those decisions' letters, in that order. No call changes the
   keymap.
 - **Rolls are typing.** A modifier is only pressed for a real key that's a plain modifier, like
-  Shift, or a plain combination, or that was deliberately held. If it's only plain in some layer, that
-  layer was turned on by a hold or by a key of its own, and so on down to layer 0. Apart from a
-  combination's own key, a modifier only acts on keys that were pressed while its real key was down. A
-  combination's only does so if that key was deliberately held.
+  Shift, or a plain combination, or that was deliberately held. If it's only plain in some layer,
+  that layer was turned on by a hold or by a key of its own, and so on down to layer 0. A modifier
+  only acts on keys that were pressed while its own real key was down. A combination's modifier acts
+  on no key but the combination's, unless its real key was deliberately held.
 
   A key is never held if it comes up within the tap time while a later one is still down, or by
   `release_all`, unless some call has already given a time at which its tap time was over. This is
