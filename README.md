@@ -121,57 +121,67 @@ typing a "d" repeats the letter.
 
 ## What's proved, and what's tested
 
+Here a *real* key is one that you press, and a *virtual* key is one that the library sends. A real
+key is *deliberately held* if it stays down for the tap time, or if other keys go down under it and
+all come up before it does. A *plain* modifier, combination or layer key is one key that needs no
+hold, like a real Shift or Fn.
+
 These are proved of `push`, `advance` and `release_all`, for every keymap and every sequence of
 calls:
 
-- **No stuck keys.** In the events returned, each key's presses and releases alternate, whatever
-  happens to the layers. Whenever no real key is down, no virtual key is. After any call, a virtual
-  key is down only if a real key that may mean it is, though a modifier may stay down while a press
-  is held back.
-- **Combinations are whole.** A key that's sent as part of a combination goes down only while that
-  combination's modifier is down.
+- **No stuck keys.** Each virtual key's presses and releases alternate, whatever happens to the
+  layers. After any call, a virtual key is down only if a real key that can send it is, though a
+  modifier may stay down while a press is held back. When no real key is down, no virtual key is.
+- **Combinations are whole.** A combination's key only goes down while its modifier is down. Where
+  the real key could also send that key bare, as with Control+Z on Z, this is proved only of the
+  function that sends each combination.
 - **Order.** Each real press is used once, in its turn, as itself or as part of a binding that names
-  it. The letters returned are exactly those decisions' letters, in that order. No call changes the
-  keymap.
-- **Rolls are typing.** A modifier is only pressed for a real key that's a plain modifier, like
-  Shift, or a plain combination, or that was deliberately held. If it's only plain in some layer,
-  that layer was turned on by a hold or by a key of its own, and so on down to layer 0. A modifier
-  only acts on keys that were pressed while its own real key was down. A combination's modifier acts
-  on no key but the combination's, unless its real key was deliberately held.
-
-  A key is never held if it comes up within the tap time while a later one is still down, or by
-  `release_all`, unless some call has already given a time at which its tap time was over. This is
-  in terms of the keys and times that you push. Of a chord it speaks of the first key. That none of
-  the others was rolled, and that all were down at once, is proved of the function that makes each
-  decision.
+  it. Modifiers aside, the keys that come out are just what those presses meant, in that order. No
+  call changes the keymap.
+- **Rolls are typing.**
+  - A modifier only goes down for a key that was deliberately held, or for a plain modifier or
+    combination. If that plain key needs a layer, each layer on the way to it was turned on by a
+    hold or by a plain layer key.
+  - A key isn't taken for a hold if it comes up within the tap time while a later key is still down,
+    or if `release_all` lets it go that soon. This assumes that no call has already given a time
+    at which its tap time was over.
+  - A modifier only acts on keys that were pressed while its own real key was down. A combination's
+    modifier acts on other keys only if its real key was deliberately held.
 - **No endless wait.** A call returns a deadline exactly when it's holding a press back. The deadline
-  is later than that call's time, unless that's the largest time there is. It's within the tap time
-  or the chord time of a press that's held back.
-- **Letters stay letters.** A key that's pressed in a run means itself, or what a marked binding or a
-  pressed one of that key alone says. If no marked binding names it, it's never held back once the
-  keys before it are decided.
+  is later than that call's time, unless that's the largest time there is. It's no later than the
+  tap time or the chord time, whichever is longer, after the latest press that's held back.
+- **Letters stay letters.** A key that's pressed in a run starts no hold or chord that isn't marked.
+  If no marked binding names it, it's never held back once the keys before it are decided.
 
-[proofs/rolls.stet](proofs/rolls.stet) also proves the plainest case by itself. With every key up,
+For a chord, what these rules say of a real key being down or held covers just its first key.
+
+[proofs/rolls.stet](proofs/rolls.stet) also proves the simplest roll by itself. With every key up,
 push a roll of two keys, each down for less than the tap time, and no modifier is pressed. That
-leaves out a plain modifier or combination of layer 0, and one of a layer that the first key turns
-on just by being pressed.
+doesn't cover a roll in which either key is a plain modifier or combination, whether in layer 0 or
+in a layer that the first key turns on as a plain layer key.
 
-These are proved of one decision, and only tested of whole sessions:
+These are proved of the functions that decide what one press means, and only tested of whole
+sessions:
 
 - **A late timer changes nothing.** A decision is the same if it's made later, and a wait can't end
   before its deadline unless a key event comes.
-- **Precedence.** The bindings are in the order given above, and the first that isn't passed over or
-  ruled out decides.
+- **Precedence.** The bindings are tried in the order given under "How it decides", and the first
+  that isn't passed over or ruled out wins.
+- **Chords.** A chord's keys were all down at once, and none of a held chord's keys was rolled.
 - **Zero is off.** With the typing time and the repeat time at zero, no binding is passed over.
 - **Repeats.** A press that's taken for a repeat isn't a hold of that key alone.
 
-The proofs say when a binding may take effect, and not that it must. So it's only tested that a hold
-or a chord is recognized, and on time, that a modifier or a layer covers all the keys pressed under
-it, that a virtual key stays down as long as its real one, and that a chord ends when any of its
-keys comes up. Also only tested: that a combination's key comes up before its modifier, that one
-ends early only where it has to, that a chord's keys went down within the chord time and stayed
-together long enough, that a run ends when it should, which presses are repeats, which keymaps are
-accepted, and which keys count as modifiers, Shift or text, which the claims take from the code.
+The proofs say when a binding may take effect, and not that it must. These are only tested:
+
+- A hold or a chord is recognized, and on time.
+- A modifier or a layer covers all the keys that are pressed under it.
+- A virtual key stays down as long as its real one, and a combination ends early only where it has
+  to. Its key comes up before its modifier.
+- A chord's keys went down within the chord time and stayed together long enough, and it ends when
+  any of them comes up.
+- When a run ends, which presses are repeats, and which keymaps are accepted.
+- Which keys count as modifiers, Shift or text. The proofs take those lists from the code.
+
 Nothing is proved of the daemon.
 
 The tests have examples, random sessions for each rule, and a comparison with a plain version that
