@@ -42,3 +42,54 @@ README.md or NOTES.md names each of these gaps, so they aren't counted as bugs. 
    clock steps forward after F goes down, and Linux stamps events with the wall clock by default.
 6. **A combination's key stays down if another key holds it too.** `+9@0 +space@200 +u@450 -u@500`
    releases only Shift at 500, so the desktop goes on to repeat "9" until the real 9 comes up.
+
+## 2027-01-08, a second look at the same code
+One more small bug in the daemon, and again none found in the library. The bug and the six gaps
+above are still open. The notation is the same.
+
+### What was tried
+- 60,000 random keymaps and sessions against a separate model of README.md's and NOTES.md's rules,
+  with all nine modifiers, key codes from 0 to 65535, any layers, and chords of up to five keys.
+  Every event and its time agreed, and so did the two on which keymaps to refuse.
+- Each of those resolvers used again after `release_all`, on a clock that often goes backward. It
+  answered as a new one does, no key stuck, and missing every timer changed nothing.
+- The released library as other C programs would use it: from a shared object, with keymaps built in
+  dirty memory and then freed, with an empty keymap, and handed between threads, eight at a time.
+  Memory didn't grow over a million calls of `new`. With 200,000 bindings an event took 2 ms, and
+  40,000 presses held back at once took 3 s in all.
+- The daemon with a keyboard's whole frames, including scan codes, auto-repeats, LEDs and a mouse.
+  It agreed with the library on 200,000 key events from a file. In 54 s of typing in real time it
+  agreed too, and sent each key within 2 ms of its time. Then with its output stalled, and suspended.
+
+### Bugs
+1. **While its output is stalled, the daemon can't be stopped except by SIGKILL.**
+   - Input: run `out/daemon` between two pipes, and leave its output open but unread, as when the
+     program that feeds uinput hangs. Tap A 400 times, each event with its `MSC_SCAN` and its
+     `SYN_REPORT`. The pipe is full at the 341st tap. Then send SIGTERM.
+   - Right answer: it exits soon, even if it can't deliver its releases. NOTES.md has it exit "on
+     any signal that would end it", and `cat` in its place ends at once.
+   - What it did: it was still running 60 s later, and after a second SIGTERM and the end of its
+     input. SIGINT, SIGHUP and SIGQUIT didn't end it either. It exited only once its output was read.
+     So a script that stops it and waits will hang, just when the keyboard has gone dead.
+
+### For the owner to decide
+None is counted as a bug, since each may be what you want. But each could hurt.
+
+1. **Losing input while reaching for a second modifier sends a shortcut.** `+f@0 +d@250`, on the way
+   to Control+Shift, and then `release_all` at 300 sends Control+D, which closes a terminal. The
+   daemon does so on `SYN_DROPPED` and at the end of its input. Two rules in NOTES.md meet here:
+   `release_all` doesn't "make a shortcut of" an ambiguous key, but a modifier lasts for the keys
+   that were pressed under it. The second wins. Should it?
+2. **A quick or uneven shortcut with two home-row keys types a letter, and fires another shortcut.**
+   - Alt+Tab within the tap time, `+s@0 +d@10 +tab@80 -tab@120 -s@150 -d@160`, is "s" and Shift+Tab.
+     So is a slow one with D 45 ms after S, which also leaves S down to repeat.
+   - Control+Shift+T, `+f@0 +d@20 +t@120 -t@150 -f@180 -d@190`, is "fT". It works if D comes up first.
+3. **The mouse overtakes a key that's held back, and its own button.** With `+f@0`, a drag from 50 to
+   150 ms comes out as the movement and then a Control+click, so it clicks where the drag ended. With
+   `+f@0 -f@180`, a wheel at 100 scrolls with no Control, and then "f" is typed.
+4. **After lost events, a modifier that's still held stays off.** `+ctrl@0`, `SYN_DROPPED` at 300 and
+   `+c@400` types a plain "c" over the selection, even after an auto-repeat shows Control to be down.
+5. **The daemon can stop with keys down.** Suspended by SIGTSTP after `+space@0 +z@250`, it leaves
+   Control and Z down until it's continued. That's the signal that its own undo would send if typed
+   into its terminal. And if its output is non-blocking and fills, it exits with code 1 and releases
+   nothing, which left Shift and A down.
