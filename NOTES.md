@@ -1,14 +1,7 @@
 # Notes
 
 ## Open questions
-1. **Should every later key end a combination?** The ticket says that holding one keeps it down, but
-   then "(" rolled into A would type "(A", and Control+Z rolled into W would close a window. That
-   breaks rule 3, so a key that may be a roll ends the combination first. After a deliberate hold the
-   ticket stands, and a later key gets the modifier. That suits Alt+Tab and then an arrow, but it
-   also means that A is Control+A while I'm holding undo.
-2. **Is it all right that a chord has to be held to be a combination?** The ticket lets one go in any
-   binding, but a fast roll can look just like a pressed chord. So rule 3 refuses that keymap, even if
-   the modifier is only Shift.
+None.
 
 ## Rules that must always hold
 1. **No stuck keys.** Every press that's sent gets its one release, even if the layout changes while
@@ -29,8 +22,9 @@
 - A `pressed` combination ends early, just before a key that was pressed within the tap time of it
   is sent. It doesn't if that key would have the modifier anyway, as its own or from a key that can't
   have been rolled. So "(" rolled into ")" shares one Shift. Turning on a layer doesn't end it.
-- Any other key that's sent while a combination is down gets its modifier. But both of its keys come
-  up as soon as I let go, so a key that's still held back then doesn't.
+- Any other key that's sent while a combination is down gets its modifier, so A is Control+A while
+  I'm deliberately holding undo. But both of its keys come up as soon as I let go, so a key that's
+  still held back then doesn't.
 - For runs and repeats, a combination counts as its key, with its modifier on it.
 - A press is in a **run** if the real press just before it typed text, and went down less than the
   typing time earlier. After a chord, that's its last key's press. What counts is what the earlier
