@@ -1,7 +1,7 @@
 // What the caller has told a resolver, for claims to talk about. None of this is kept at run time.
 
 import ./gesture { Stamp, Stroke }
-import ./keymap { Effect, Keymap, leads_to_modifier }
+import ./keymap { Combination, Effect, Keymap, leads_to_modifier }
 import ./keys { KeyCode, KeyEvent, is_modifier, is_shift, is_text }
 import ./virtual_keyboard { is_down_after, is_part_of }
 
@@ -202,6 +202,25 @@ pub spec fn is_explained(
   causes.size <= events.size and every at, event in events {
     if event.motion == :press {
       causes.get(at) is some(press) and may_type(keymap, inputs, press, events[..at], event.key)
+    }
+  }
+}
+
+// Whether these events leave no modifier down for `key` but Shift, or one that the press at `press`
+// may mean along with that key, as a combination.
+pub spec fn is_no_stray_shortcut(
+  keymap: Keymap,
+  inputs: [Input],
+  press: Int,
+  events: [KeyEvent],
+  key: KeyCode,
+) -> Bool {
+  opaque
+  every modifier: KeyCode {
+    if is_modifier(modifier)
+        and not is_shift(modifier)
+        and is_down_after(events, modifier) == true {
+      may_mean(keymap, inputs, press, :combination(Combination { modifier, key }))
     }
   }
 }

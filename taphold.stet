@@ -216,6 +216,23 @@ spec fn Resolver.has_only_meant_modifiers(self) -> Bool {
   is_explained(@keymap, @inputs, @keyboard.sent, @causes)
 }
 
+// From this index among the events on, no press has a modifier on it but Shift, or its own as a
+// combination.
+spec fn Resolver.has_no_stray_shortcuts(self, from: Int) -> Bool {
+  every at, event in @keyboard.events() {
+    if at >= from and event.motion == :press {
+      @causes.get(at) is some(press)
+        and history.is_no_stray_shortcut(
+          @keymap,
+          @inputs,
+          press,
+          @keyboard.events()[..at],
+          event.key,
+        )
+    }
+  }
+}
+
 // What has been sent since `before` stands for presses that were held back then or came later, and
 // for none that's held back now. So an old hold can't excuse a new modifier.
 spec fn Resolver.follows(self, before: Resolver) -> Bool {
@@ -353,13 +370,27 @@ export fn Resolver.release_all(edit self, now: Moment) -> Output {
   claim @has_kept_letters()
 
   _ = @settle(now)  // The caller may have missed a deadline.
+  @let_go(now)
+  Output { events: @keyboard.take_events(), deadline: none }
+}
+
+// Takes every real key to be up, and types those that were still held back.
+fn Resolver.let_go(edit self, now: Moment) {
+  // **A loss makes no shortcut.**
+  claim @has_no_stray_shortcuts((old @keyboard).events().size)
+
+  claim terminates
+  claim @real_down.is_empty() and @waiting.is_empty() and @active.is_empty()
+  claim @presses() == old @presses() and @keyboard.sent == old @keyboard.sent
+  claim @inputs
+    == old @inputs + [Input { action: :release_all, time: now }, Input { action: :tick, time: now }]
+  claim @follows(old self)
 
   @record_release_all(now)
-  output = @advance(now)
+  _ = @settle(now)
 
   // This comes last, since deciding the keys that were held back uses and sets it.
   @previous = none
-  output
 }
 
 fn Resolver.record_tick(edit self, time: Moment) {

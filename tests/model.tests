@@ -14,10 +14,12 @@ data Span { key: KeyCode, down: Int, up: Int }
 // is the press that ends it.
 data Held { effect: Effect, is_hold: Bool, down: Int, up: Int, sent: Int, ended_by: Int? = none }
 
-// Whether it acts on a later press. A combination has to be down still when that one is sent.
-fn Held.acts_on(self, down: Int, sent: Int) -> Bool {
-  if @effect is not :combination(_) { return @up > down }
-  @up >= sent and not @has_ended_by(down)
+// Whether it acts on a later press. A combination has to be down still when that one is sent, and
+// Control doesn't act on one that's only sent because the keyboard was unplugged.
+fn Held.acts_on(self, later: Held, inputs: [Input]) -> Bool {
+  if @effect == :key(29) and inputs[later.sent - 1].action == :unplug { return false }
+  if @effect is not :combination(_) { return @up > later.down }
+  @up >= later.sent and not @has_ended_by(later.down)
 }
 
 fn Held.has_ended_by(self, at: Int) -> Bool { @ended_by is some(press) and press <= at }
@@ -92,7 +94,7 @@ fn end_rolled(edit held: List<Held>, next: Held, timing: Timing, inputs: [Input]
   if meant.is_empty() { return }
 
   for at, each in held {
-    if not each.acts_on(next.down, next.sent) { continue }
+    if not each.acts_on(next, inputs) { continue }
 
     is_early = inputs[next.down].time < inputs[each.down].time + timing.tap_time
     if each.effect is :combination(_) and not each.is_hold and is_early {
@@ -141,8 +143,8 @@ fn meanings(bindings: [Binding], timing: Timing, inputs: [Input]) -> List<Held> 
     // modifier but Shift.
     own = keys_of(best.effect)
     types = own.last() is some(key) and not modifiers.has(key)
-    has_control = own.has(29)
-      or held.any(each => each.acts_on(first.down, sent) and keys_of(each.effect).has(29))
+    has_control =
+      own.has(29) or held.any(each => each.acts_on(next, inputs) and keys_of(each.effect).has(29))
     is_text = types and not own.has(1) and not has_control
     last_text = if is_text { spans[best.keys.size - 1] } else { none }
     last_tap = if is_plain(best) and types { first } else { none }
@@ -159,11 +161,11 @@ fn down_after(held: [Held], at: Int) -> Set<KeyCode> {
   Set.of(held.filter(each => each.down <= at < each.up).flat_map(each => keys_of(each.effect)))
 }
 
-fn expected_keypresses(held: [Held]) -> List<Keypress> {
+fn expected_keypresses(held: [Held], inputs: [Input]) -> List<Keypress> {
   var keypresses = List<Keypress>()
   for at, each in held {
     var down = held[..at]
-      .filter(earlier => earlier.acts_on(each.down, each.sent))
+      .filter(earlier => earlier.acts_on(each, inputs))
       .flat_map(earlier => keys_of(earlier.effect))
     for key in keys_of(each.effect) {
       under = modifiers.filter(modifier => down.has(modifier))
@@ -190,7 +192,7 @@ test "applications get the keys and modifiers that hindsight says" (seed: Int) {
   for _ in 0..160 {
     Trial { timing, bindings, inputs } = random_trial(edit rng)
     sent = run(bindings, timing, inputs, :punctual)
-    expect keypresses_in(sent) == expected_keypresses(meanings(bindings, timing, inputs))
+    expect keypresses_in(sent) == expected_keypresses(meanings(bindings, timing, inputs), inputs)
   }
 }
 

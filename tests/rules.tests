@@ -1,10 +1,10 @@
 // Tries each rule in NOTES.md on whole sessions, looking only at what goes in and what comes out.
 
 import random
-import taphold { Binding, KeyCode, KeyEvent, Timing }
+import taphold { Binding, Combination, KeyCode, KeyEvent, Resolver, Timing }
 import ./sessions {
-  Input, any_effects, any_keymap, combinations, gaps, keypresses_in, letters, modes, modifiers,
-  pick, presses_in, random_keymap, random_session, random_timing, run,
+  Input, Keypress, any_effects, any_keymap, combinations, gaps, keypresses_in, letters, modes,
+  modifiers, pick, presses_in, random_keymap, random_session, random_timing, run,
 }
 
 fn typed(events: [KeyEvent]) -> List<KeyCode> {
@@ -125,6 +125,40 @@ test "a combination's key never goes down without its modifier" (seed: Int) {
     for press in keypresses_in(run(bindings, timing, inputs, :punctual)) {
       for both in combinations[..3] {
         if press.key == both.key { expect press.modifiers.has(both.modifier) }
+      }
+    }
+  }
+}
+
+// Plays a session, and returns just the presses that `release_all` sent once nothing more was due.
+fn typed_by_unplugging(bindings: [Binding], timing: Timing, inputs: [Input]) -> List<Keypress> {
+  var resolver = Resolver.new(bindings, timing), events = List<KeyEvent>(), found = List<Keypress>()
+  for input in inputs {
+    match input.action {
+      :press(key) => events.extend(resolver.push(key, :press, input.time).events)
+      :release(key) => events.extend(resolver.push(key, :release, input.time).events)
+      :unplug => {
+        events.extend(resolver.advance(input.time).events)
+        due = keypresses_in(events).size
+        events.extend(resolver.release_all(input.time).events)
+        found.extend(keypresses_in(events)[due..])
+      }
+    }
+  }
+
+  found
+}
+
+test "a key that's typed by unplugging has no modifier but Shift or its own" (seed: Int) {
+  var rng = random.new(seed)
+  for _ in 0..80 {
+    timing = random_timing(edit rng)
+    bindings = any_keymap(edit rng)
+    inputs = random_session(edit rng, gaps(timing) + [-250ms])
+    for press in typed_by_unplugging(bindings, timing, inputs) {
+      for modifier in press.modifiers {
+        own = Combination { modifier, key: press.key }
+        expect modifier == 42 or bindings.any(binding => binding.effect == :combination(own))
       }
     }
   }
