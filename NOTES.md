@@ -1,7 +1,9 @@
 # Notes
 
 ## Open questions
-None.
+1. **Should a modifier that's itself held back at `release_all` be sent at all?** It can't go on the
+   keys after it, but the ticket has every key typed, so it's tapped by itself. That keeps a Caps
+   Lock, though some desktops open a menu on a lone Alt or Meta.
 
 ## Rules that must always hold
 1. **No stuck keys.** Every press that's sent gets its one release, even if the layout changes while
@@ -15,6 +17,8 @@ None.
 6. **Letters stay letters.** A key that's pressed in a run never starts a hold or a chord that isn't
    marked. If no marked binding names it, it's decided as soon as the keys before it are.
 7. **Combinations are whole.** A combination's key never goes down without its modifier.
+8. **A loss makes no shortcut.** A key that's typed only because everything was released has no
+   modifier on it but Shift, or its own as a combination.
 
 ## Other rules
 - A **combination** presses its modifier and then its key, and releases them in the other order.
@@ -55,7 +59,8 @@ None.
   that goes down under it. The roll rule isn't applied to those, nor to a single key that's bound to
   a layer as `pressed`.
 - A letter's release is sent at once, even while a later key is ambiguous, so that it can't
-  auto-repeat. A modifier or a layer lasts until the keys that were pressed under it have been sent.
+  auto-repeat. A modifier or a layer lasts until the keys that were pressed under it have been sent,
+  but rule 8 outranks that.
 - If two keys hold one modifier, it stays down until both are up. If two hold one letter, it's typed
   twice, and comes up with the second release.
 - A chord ends when the first of its keys comes up. Its layer has to be on at its first press.
@@ -65,8 +70,10 @@ None.
   a key stuck. The order of the calls is the order of the events.
 - The chord time may be longer than the tap time. A hold still needs only the tap time, but a key
   that may start a chord is held back until that's ruled out.
-- `release_all` types whatever was still ambiguous, and doesn't drop it or make a shortcut of it. A
-  key that it lets go is only held if it has been down for the tap time.
+- `release_all` first makes the decisions that were due. Then it releases every modifier but Shift,
+  and types whatever is still held back, in the layers that it was pressed under. A key that it lets
+  go is only held if it has been down for the tap time. A letter that loses its modifier so counts
+  as text, and the next key that's held back may be in its run.
 - A binding whose effect is layer 0 does nothing, which disables its key.
 - A keymap is refused if the tap time or the chord time isn't positive, the typing time or the repeat
   time is negative, a binding has no keys or has one twice, two bindings have the same layer, keys

@@ -119,6 +119,15 @@ for Control+C within 150 ms of your last letter, and you get "fc". Pause first, 
 whose key is then held back in a run as at any other time. Likewise, D held for Shift straight after
 typing a "d" repeats the letter.
 
+## When the keyboard is lost
+
+`release_all` first makes the decisions that were due. Nobody can know what you meant by a key that's
+still held back after that, so it's typed with no modifier on it but Shift. Layers still apply, and a
+combination still has its own modifier.
+
+**The price is that a shortcut that you did mean comes out as its letter.** Hold F for Control and
+press D, and if the keyboard is lost before D is decided, you get "d" and not Control+D.
+
 ## What's proved, and what's tested
 
 Here a *real* key is one that you press, and a *virtual* key is one that the library sends. A real
@@ -160,6 +169,10 @@ push a roll of two keys, each down for less than the tap time, and no modifier i
 doesn't cover a roll in which either key is a plain modifier or combination, whether in layer 0 or
 in a layer that the first key turns on as a plain layer key.
 
+**A loss makes no shortcut** is proved of the part of `release_all` that follows the decisions that
+were due. No key goes down there under a modifier but Shift, unless its real key is bound to just
+that combination, in a layer that was on for it. That Shift stays on is only tested.
+
 These are proved of the functions that decide what one press means, and only tested of whole
 sessions:
 
@@ -174,7 +187,7 @@ sessions:
 The proofs say when a binding may take effect, and not that it must. These are only tested:
 
 - A hold or a chord is recognized, and on time.
-- A modifier or a layer covers all the keys that are pressed under it.
+- A modifier or a layer covers all the keys that are pressed under it, apart from the rule for a loss.
 - A virtual key stays down as long as its real one, and a combination ends early only where it has
   to. Its key comes up before its modifier.
 - A chord's keys went down within the chord time and stayed together long enough, and it ends when

@@ -225,6 +225,23 @@ pub spec fn is_no_stray_shortcut(
   }
 }
 
+// The same, of each press among the events from index `from` on.
+pub spec fn has_no_stray_shortcuts(
+  keymap: Keymap,
+  inputs: [Input],
+  events: [KeyEvent],
+  causes: [Size],
+  from: Int,
+) -> Bool {
+  opaque
+  every at, event in events {
+    if at >= from and event.motion == :press {
+      causes.get(at) is some(press)
+        and is_no_stray_shortcut(keymap, inputs, press, events[..at], event.key)
+    }
+  }
+}
+
 // Whether an effect types a text key, and neither it nor these events put a modifier on that but
 // Shift.
 pub spec fn is_text_after(events: [KeyEvent], effect: Effect) -> Bool {
@@ -362,6 +379,25 @@ pub proof fn a_part_may_be_typed(
   require are_lent(keymap, inputs, press, effect, under)
 
   claim if is_part_of(effect, under, events, key) { may_type(keymap, inputs, press, events, key) }
+}
+
+// With no modifier down but Shift, an effect's only other one is its own.
+pub proof fn a_part_is_no_stray_shortcut(
+  keymap: Keymap,
+  inputs: [Input],
+  press: Int,
+  effect: Effect,
+  under: [KeyCode],
+  events: [KeyEvent],
+  key: KeyCode,
+) {
+  require may_mean(keymap, inputs, press, effect) and effect.is_well_formed()
+
+  claim if is_part_of(effect, under, events, key) and every other: KeyCode {
+    if is_modifier(other) and under.has(other) { is_shift(other) }
+  } {
+    is_no_stray_shortcut(keymap, inputs, press, events, key)
+  }
 }
 
 // What looks like a hold among the waiting strokes is one among the caller's inputs.

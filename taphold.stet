@@ -219,17 +219,26 @@ spec fn Resolver.has_only_meant_modifiers(self) -> Bool {
 // From this index among the events on, no press has a modifier on it but Shift, or its own as a
 // combination.
 spec fn Resolver.has_no_stray_shortcuts(self, from: Int) -> Bool {
-  every at, event in @keyboard.events() {
-    if at >= from and event.motion == :press {
-      @causes.get(at) is some(press)
-        and history.is_no_stray_shortcut(
-          @keymap,
-          @inputs,
-          press,
-          @keyboard.events()[..at],
-          event.key,
-        )
-    }
+  history.has_no_stray_shortcuts(@keymap, @inputs, @keyboard.events(), @causes, from)
+}
+
+// What holds of the events up to `before`, and then of those since, holds of them all.
+proof fn no_stray_shortcut_is_added(before: Resolver, after: Resolver, from: Int) {
+  spec earlier = before.keyboard.events()
+
+  require identical(before.keymap, after.keymap) and before.inputs == after.inputs
+  require earlier.is_prefix_of(after.keyboard.events()) and before.causes.is_prefix_of(after.causes)
+  require before.has_no_stray_shortcuts(from) and after.has_no_stray_shortcuts(earlier.size)
+
+  claim after.has_no_stray_shortcuts(from)
+
+  prove every at in 0..earlier.size { after.keyboard.events()[..at] == earlier[..at] }
+}
+
+// Whether no virtual modifier is down but Shift.
+spec fn Resolver.holds_only_shift(self) -> Bool {
+  every key: KeyCode {
+    if keys.is_modifier(key) and @keyboard.down.has(key) { keys.is_shift(key) }
   }
 }
 
@@ -347,7 +356,8 @@ export fn Resolver.advance(edit self, now: Moment) -> Output {
 
 // Lets go of every real key at once. Call this before you exit, and when a keyboard is unplugged
 // or has dropped events. The keys count as down until `now`, so after a loss, pass the last time
-// that you knew them to be. The resolver can still be used afterward, as if nothing had been typed.
+// that you knew them to be. A key that's still held back then is typed with no modifier but Shift,
+// or its own as a combination. The resolver can be used afterward, as if nothing had been typed.
 export fn Resolver.release_all(edit self, now: Moment) -> Output {
   // **No stuck keys.**
   claim @keyboard.sent == old @keyboard.sent + result.events and @has_no_stuck_keys()
@@ -387,7 +397,7 @@ fn Resolver.let_go(edit self, now: Moment) {
   claim @follows(old self)
 
   @record_release_all(now)
-  _ = @settle(now)
+  _ = @settle(now, is_letting_go: true)
 
   // This comes last, since deciding the keys that were held back uses and sets it.
   @previous = none
@@ -450,7 +460,11 @@ fn Resolver.record_release_all(edit self, time: Moment) {
 }
 
 // Acts on the waiting strokes until one is ambiguous, and returns when to look at that one again.
-fn Resolver.settle(edit self, now: Moment) -> Moment? {
+// `is_letting_go` says that every key has just been released at once.
+fn Resolver.settle(edit self, now: Moment, is_letting_go: Bool = false) -> Moment? {
+  proved require if is_letting_go { @real_down.is_empty() }
+
+  claim if is_letting_go { @has_no_stray_shortcuts((old @keyboard).events().size) }
   claim terminates
   claim identical(@real_down, old @real_down) and @keyboard.sent == old @keyboard.sent
   claim if @real_down.is_empty() { @waiting.is_empty() and @active.is_empty() }
@@ -461,12 +475,19 @@ fn Resolver.settle(edit self, now: Moment) -> Moment? {
   claim @inputs == old @inputs + [Input { action: :tick, time: now }]
   claim @follows(old self)
 
+  spec from = @keyboard.events().size
   @record_tick(now)
   loop {
     decreases @waiting.size
     invariant @follows(old self)
+    invariant if is_letting_go { @has_no_stray_shortcuts(from) }
 
-    @end_finished()
+    spec unfinished = self
+    @end_finished(is_letting_go)
+    prove if is_letting_go { @has_no_stray_shortcuts(from) } by {
+      no_stray_shortcut_is_added(unfinished, self, from)
+    }
+
     if @waiting.is_empty() { return none }
 
     prove if gesture.is_deliberate(@waiting, @keymap.timing.tap_time, now) {
@@ -482,6 +503,7 @@ fn Resolver.settle(edit self, now: Moment) -> Moment? {
       }
     }
 
+    spec undecided = self
     context = typing.context_of(@waiting[0], @previous, @keymap.timing)
     prove if @is_waiting_in_run() { context.is_in_run }
     match gesture.decide(@keymap, @held_layers(), context, @waiting, now) {
@@ -492,6 +514,10 @@ fn Resolver.settle(edit self, now: Moment) -> Moment? {
       )
       :unbound => @start(1, :pressed, :key(@waiting[0].key))
       :wait_until(deadline) => return deadline
+    }
+
+    prove if is_letting_go { @has_no_stray_shortcuts(from) } by {
+      no_stray_shortcut_is_added(undecided, self, from)
     }
   }
 }
@@ -516,6 +542,8 @@ fn Resolver.start(edit self, count: Size, trigger: Trigger, effect: Effect) {
 
   claim @presses() == old @presses() and @waiting == (old @waiting)[count..]
   claim @follows(old self)
+  claim (old @keyboard).events().is_prefix_of(@keyboard.events())
+  claim if (old self).holds_only_shift() { @has_no_stray_shortcuts((old @keyboard).events().size) }
 
   if effect is not :layer(_) { @end_rolled(effect) }
 
@@ -570,14 +598,42 @@ fn Resolver.start(edit self, count: Size, trigger: Trigger, effect: Effect) {
       @keyboard.events()[at].key,
     )
   }
+
+  prove every at in before.size..@keyboard.events().size {
+    if (old self).holds_only_shift() and @keyboard.events()[at].motion == :press {
+      history.is_no_stray_shortcut(
+        @keymap,
+        @inputs,
+        press,
+        @keyboard.events()[..at],
+        @keyboard.events()[at].key,
+      )
+    }
+  } by {
+    history.a_part_is_no_stray_shortcut(
+      @keymap,
+      @inputs,
+      press,
+      effect,
+      under,
+      @keyboard.events()[..at],
+      @keyboard.events()[at].key,
+    )
+  }
 }
 
-// The newest ends first, so that a letter comes up before its modifier.
-fn Resolver.end_finished(edit self) {
+// The newest ends first, so that a letter comes up before its modifier. When every key is let go at
+// once, nobody knows what the waiting strokes meant, so no modifier but Shift lasts for them.
+fn Resolver.end_finished(edit self, is_letting_go: Bool) {
   claim @keyboard.sent == old @keyboard.sent
+  claim if is_letting_go and @real_down.is_empty() { @holds_only_shift() }
+  claim @keyboard.has_only_released(old @keyboard)
+
   claim every active in @active { not active.is_finished(@waiting) }
 
-  while @active.find_last_where(active => active.is_finished(@waiting)) is some(at) {
+  while @active.find_last_where(
+    active => active.is_finished(@waiting) or (is_letting_go and active.makes_shortcuts())
+  ) is some(at) {
     @keyboard.release_effect(@active.remove(at).effect)
   }
 }
@@ -589,6 +645,9 @@ fn Resolver.end_rolled(edit self, next: Effect) {
   proved require every active in @active { not active.is_finished(@waiting) }
 
   claim history.are_lent(@keymap, @inputs, @waiting[0].press.order, next, @keyboard.down)
+  claim if (old self).holds_only_shift() { @holds_only_shift() }
+  claim @keyboard.has_only_released(old @keyboard)
+
   claim @keyboard.sent == old @keyboard.sent
 
   time = @waiting[0].press.time
@@ -637,4 +696,8 @@ fn Active.is_finished(self, waiting: [Stroke]) -> Bool {
   release = @release else return false
   if @effect.main_key() is some(key) and not keys.is_modifier(key) { return true }
   waiting.is_empty() or release.order < waiting[0].press.order
+}
+
+fn Active.makes_shortcuts(self) -> Bool {
+  @effect is :key(key) and keys.is_modifier(key) and not keys.is_shift(key)
 }

@@ -44,6 +44,11 @@ pub type VirtualKeyboard {
 pub spec fn VirtualKeyboard.events(self) -> [KeyEvent] { @sent + @outbox }
 pub spec fn VirtualKeyboard.typed(self) -> [KeyCode] { letters(@events()) }
 
+pub spec fn VirtualKeyboard.has_only_released(self, before: VirtualKeyboard) -> Bool {
+  before.events().is_prefix_of(@events())
+    and every at in before.events().size..@events().size { @events()[at].motion == :release }
+}
+
 pub fn VirtualKeyboard.new() -> VirtualKeyboard { VirtualKeyboard {} }
 
 // A modifier that's already down is shared. Any other key is struck again, so that no letter is

@@ -1,6 +1,7 @@
 // What becomes of the keys that are still held back when everything is released.
 
-import ./typist { play_daemon }
+import taphold { Binding }
+import ./typist { code, combination, play_daemon }
 
 test "a key on its way to a second modifier is typed without the first" {
   expect play_daemon(each("+f @250 +d @300 unplug", "+f @250 +d @280 -f @300 unplug"))
@@ -22,4 +23,32 @@ test "Shift stays on a key that's held back" {
 
 test "a layer still applies, and a combination has its own modifier" {
   expect play_daemon("+space @250 +f @260 +z @300 unplug") == "@300 +f -f +ctrl +z -z -ctrl"
+}
+
+test "every modifier but Shift comes off, whichever side it's on" {
+  name = each("ctrl", "rctrl", "alt", "caps")
+  expect play_daemon("+rshift +{name} @250 +f @300 unplug")
+    == "+rshift +{name} @300 -{name} +f -f -rshift"
+}
+
+test "a chord's modifier comes off, and so does a held combination's" {
+  expect play_daemon("+s +d @250 +f @300 unplug") == "@200 +alt @300 -alt +f -f"
+
+  copy_key = Binding { keys: [code("c")], trigger: :held, effect: combination("ctrl", "c") }
+  expect play_daemon("+c @250 +f @300 unplug", [copy_key]) == "@200 +ctrl +c @300 -c -ctrl +f -f"
+}
+
+test "a modifier that was itself held back is tapped by itself" {
+  expect play_daemon("+d +ctrl +w @50 unplug") == "@50 +d -d +ctrl -ctrl +w -w"
+  expect play_daemon("+d +tab +f +w -w -f @50 unplug") == "@50 +d -d +tab -tab +ctrl -ctrl +w -w"
+}
+
+test "a combination that's held back has no other modifier" {
+  expect play_daemon("+alt +space @250 +f @260 +z @300 unplug")
+    == "+alt @300 -alt +f -f +ctrl +z -z -ctrl"
+}
+
+test "a letter that loses its Control is text, so it starts a run" {
+  expect play_daemon("+ctrl @250 +d +space +h -h -space @300 unplug")
+    == "+ctrl @300 -ctrl +d -d +space -space +h -h"
 }
