@@ -3,7 +3,8 @@
 import ./gesture { Stamp, Stroke }
 import ./keymap { Combination, Effect, Keymap, leads_to_modifier }
 import ./keys { KeyCode, KeyEvent, is_modifier, is_shift, is_text }
-import ./virtual_keyboard { is_down_after, is_part_of }
+import ./typing
+import ./virtual_keyboard { VirtualKeyboard, is_down_after, is_part_of }
 
 // `tick` only says what time it is. A press of a key that's already down counts as one.
 pub type Action = tick | press(KeyCode) | release(KeyCode) | release_all
@@ -398,6 +399,13 @@ pub proof fn a_part_is_no_stray_shortcut(
   } {
     is_no_stray_shortcut(keymap, inputs, press, events, key)
   }
+}
+
+// What's text after the virtual keyboard's events is text by the keys that it has down.
+pub proof fn text_is_recognized(keyboard: VirtualKeyboard, effect: Effect) {
+  require effect.is_well_formed()
+
+  claim if is_text_after(keyboard.events(), effect) { typing.types_text(effect, keyboard.down) }
 }
 
 // What looks like a hold among the waiting strokes is one among the caller's inputs.

@@ -231,8 +231,6 @@ proof fn no_stray_shortcut_is_added(before: Resolver, after: Resolver, from: Int
   require before.has_no_stray_shortcuts(from) and after.has_no_stray_shortcuts(earlier.size)
 
   claim after.has_no_stray_shortcuts(from)
-
-  prove every at in 0..earlier.size { after.keyboard.events()[..at] == earlier[..at] }
 }
 
 // Whether no virtual modifier is down but Shift.
@@ -550,7 +548,7 @@ fn Resolver.start(edit self, count: Size, trigger: Trigger, effect: Effect) {
   spec press = @waiting[0].press.order
   spec before = @keyboard.events()
   spec under = @keyboard.down
-  prove if history.is_text_after(before, effect) { typing.types_text(effect, @keyboard.down) }
+  proof history.text_is_recognized(@keyboard, effect)
 
   strokes = @waiting[..count]
   release = strokes.filter_map(stroke => stroke.release).min_by(stamp => stamp.order)
@@ -657,6 +655,8 @@ fn Resolver.end_rolled(edit self, next: Effect) {
 
   spec press = @waiting[0].press.order
   prove every active in @active { is_down_at(@inputs, active.press, press) }
+
+  // A combination that can't have been rolled was deliberately held, so it may lend its modifier.
   prove every active in @active {
     if active.effect is :combination(_) and not @may_be_rolled(active, time) {
       history.is_held(@inputs, active.press, @keymap.timing.tap_time)
