@@ -1,81 +1,7 @@
-// Runs the daemon that's named on the command line, with pipes in place of its keyboards.
-#include <assert.h>
+// Tests the daemon that's named on the command line.
 #include <limits.h>
-#include <linux/input.h>
-#include <signal.h>
-#include <stdbool.h>
-#include <sys/wait.h>
-#include <unistd.h>
 
-enum { UP, DOWN, REPEAT };
-
-struct child { pid_t pid; int input, output; };
-
-static struct child start(const char *program) {
-  int input[2], output[2];
-  assert(pipe(input) == 0 && pipe(output) == 0);
-  pid_t pid = fork();
-  assert(pid >= 0);
-  if (pid == 0) {
-    dup2(input[0], STDIN_FILENO);
-    dup2(output[1], STDOUT_FILENO);
-    close(input[1]);
-    execl(program, program, NULL);
-    _exit(127);
-  }
-
-  close(input[0]);
-  close(output[1]);
-  return (struct child){pid, input[1], output[0]};
-}
-
-// Writes a byte at a time, so that the daemon has to put each event together.
-static void put(struct child child, int ms, int type, int code, int value) {
-  struct input_event event = {.type = type, .code = code, .value = value};
-  event.input_event_sec = 1800000000 + ms / 1000;
-  event.input_event_usec = ms % 1000 * 1000;
-  for (size_t i = 0; i < sizeof event; i++) assert(write(child.input, (char *)&event + i, 1) == 1);
-}
-
-static bool next_key(struct child child, struct input_event *event) {
-  while (read(child.output, event, sizeof *event) == sizeof *event) {
-    if (event->type == EV_KEY) return true;
-  }
-  return false;
-}
-
-// Returns KEY_RESERVED at the end of the output.
-static int next_press(struct child child) {
-  struct input_event event;
-  while (next_key(child, &event)) {
-    if (event.value == DOWN) return event.code;
-  }
-  return KEY_RESERVED;
-}
-
-static void expect_key(struct child child, int code, int value) {
-  struct input_event event;
-  assert(next_key(child, &event) && event.code == code && event.value == value);
-  assert(read(child.output, &event, sizeof event) == sizeof event);
-  assert(event.type == EV_SYN && event.code == SYN_REPORT);
-}
-
-// Checks the next event of any type but EV_SYN.
-static void expect_event(struct child child, int type, int code, int value) {
-  struct input_event event;
-  do {
-    assert(read(child.output, &event, sizeof event) == sizeof event);
-  } while (event.type == EV_SYN);
-  assert(event.type == type && event.code == code && event.value == value);
-}
-
-static void expect_exit(struct child child, int code) {
-  struct input_event event;
-  assert(!next_key(child, &event));
-  int status;
-  assert(waitpid(child.pid, &status, 0) == child.pid);
-  assert(WIFEXITED(status) && WEXITSTATUS(status) == code);
-}
+#include "child.h"
 
 // Pauses the daemon, so that a slow machine can't make its timer fire between the events.
 static void begin_backlog(struct child child) {

@@ -1,0 +1,92 @@
+// Runs the daemon for a test, with pipes in place of its keyboards.
+#ifndef CHILD_H
+#define CHILD_H
+
+#include <assert.h>
+#include <linux/input.h>
+#include <signal.h>
+#include <stdbool.h>
+#include <sys/wait.h>
+#include <unistd.h>
+
+enum { UP, DOWN, REPEAT };
+
+struct child { pid_t pid; int input, output; };
+
+// How the daemon is started. Every signal has its usual action, but for one that's ignored.
+struct setup { int ignored; };
+
+static inline struct child start_with(const char *program, struct setup setup) {
+  int input[2], output[2];
+  assert(pipe(input) == 0 && pipe(output) == 0);
+  pid_t pid = fork();
+  assert(pid >= 0);
+  if (pid == 0) {
+    dup2(input[0], STDIN_FILENO);
+    dup2(output[1], STDOUT_FILENO);
+    close(input[1]);
+    for (int number = 1; number <= SIGRTMAX; number++) {
+      signal(number, number == setup.ignored ? SIG_IGN : SIG_DFL);
+    }
+    execl(program, program, NULL);
+    _exit(127);
+  }
+
+  close(input[0]);
+  close(output[1]);
+  return (struct child){pid, input[1], output[0]};
+}
+
+static inline struct child start(const char *program) {
+  return start_with(program, (struct setup){0});
+}
+
+// Writes a byte at a time, so that the daemon has to put each event together.
+static inline void put(struct child child, int ms, int type, int code, int value) {
+  struct input_event event = {.type = type, .code = code, .value = value};
+  event.input_event_sec = 1800000000 + ms / 1000;
+  event.input_event_usec = ms % 1000 * 1000;
+  for (size_t i = 0; i < sizeof event; i++) assert(write(child.input, (char *)&event + i, 1) == 1);
+}
+
+static inline bool next_key(struct child child, struct input_event *event) {
+  while (read(child.output, event, sizeof *event) == sizeof *event) {
+    if (event->type == EV_KEY) return true;
+  }
+  return false;
+}
+
+// Returns KEY_RESERVED at the end of the output.
+static inline int next_press(struct child child) {
+  struct input_event event;
+  while (next_key(child, &event)) {
+    if (event.value == DOWN) return event.code;
+  }
+  return KEY_RESERVED;
+}
+
+static inline void expect_key(struct child child, int code, int value) {
+  struct input_event event;
+  assert(next_key(child, &event) && event.code == code && event.value == value);
+  assert(read(child.output, &event, sizeof event) == sizeof event);
+  assert(event.type == EV_SYN && event.code == SYN_REPORT);
+}
+
+// Checks the next event of any type but EV_SYN.
+static inline void expect_event(struct child child, int type, int code, int value) {
+  struct input_event event;
+  do {
+    assert(read(child.output, &event, sizeof event) == sizeof event);
+  } while (event.type == EV_SYN);
+  assert(event.type == type && event.code == code && event.value == value);
+}
+
+static inline void expect_exit(struct child child, int code) {
+  struct input_event event;
+  assert(!next_key(child, &event));
+  int status;
+  assert(waitpid(child.pid, &status, 0) == child.pid);
+  assert(WIFEXITED(status) && WEXITSTATUS(status) == code);
+}
+
+#endif
