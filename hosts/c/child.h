@@ -72,6 +72,14 @@ static inline void expect_key(struct child child, int code, int value) {
   assert(event.type == EV_SYN && event.code == SYN_REPORT);
 }
 
+// Taps a key that has no binding, and checks that it's the next to come out.
+static inline void tap(struct child child, int ms, int code) {
+  put(child, ms, EV_KEY, code, DOWN);
+  put(child, ms + 40, EV_KEY, code, UP);
+  expect_key(child, code, DOWN);
+  expect_key(child, code, UP);
+}
+
 // Checks the next event of any type but EV_SYN.
 static inline void expect_event(struct child child, int type, int code, int value) {
   struct input_event event;

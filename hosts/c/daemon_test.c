@@ -112,6 +112,23 @@ static void test_no_signal_leaves_a_key_down(const char *program) {
   }
 }
 
+// Taps A and then B under Shift, with the signal between them.
+static void test_an_ignored_signal_does_nothing(const char *program, int number) {
+  struct child child = start_with(program, (struct setup){.ignored = number});
+  put(child, 0, EV_KEY, KEY_LEFTSHIFT, DOWN);
+  expect_key(child, KEY_LEFTSHIFT, DOWN);
+  tap(child, 10, KEY_A);
+  assert(kill(child.pid, number) == 0);
+  tap(child, 1000, KEY_B);
+  put(child, 1100, EV_KEY, KEY_LEFTSHIFT, UP);
+  expect_key(child, KEY_LEFTSHIFT, UP);
+
+  // It's still running, and the other signals still work.
+  tap(child, 2000, KEY_C);
+  assert(kill(child.pid, number == SIGHUP ? SIGTERM : SIGHUP) == 0);
+  expect_exit(child, 0);
+}
+
 static void test_an_impossible_time_releases_keys(const char *program, long seconds, long micros) {
   struct child child = start_with_shift_down(program);
   struct input_event event = {.type = EV_KEY, .code = KEY_A, .value = DOWN};
@@ -227,6 +244,7 @@ static void test_a_combination_under_space(struct child child, int real, int mod
 int main(int argc, char **argv) {
   assert(argc == 2);
   alarm(60);  // A missing event would otherwise hang the test.
+  signal(SIGPIPE, SIG_IGN);  // Writing to a daemon that has gone then fails an assertion.
   test_a_backlog_is_judged_by_its_own_times(start(argv[1]));
   test_a_wheel_in_a_backlog_gets_its_modifier(start(argv[1]));
   test_other_events_follow_just_the_decisions_that_were_due(argv[1]);
@@ -235,6 +253,9 @@ int main(int argc, char **argv) {
   test_a_signal_releases_keys(start(argv[1]), SIGQUIT);
   test_a_signal_releases_keys(start(argv[1]), SIGTERM);
   test_no_signal_leaves_a_key_down(argv[1]);
+  test_an_ignored_signal_does_nothing(argv[1], SIGHUP);
+  test_an_ignored_signal_does_nothing(argv[1], SIGINT);
+  test_an_ignored_signal_does_nothing(argv[1], SIGTSTP);
   test_an_impossible_time_releases_keys(argv[1], LONG_MAX, 0);
   test_an_impossible_time_releases_keys(argv[1], 1, LONG_MAX);
   test_an_impossible_time_releases_keys(argv[1], 0, (1L << 59) + 1);
