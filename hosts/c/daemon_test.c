@@ -85,9 +85,11 @@ static struct child start_with_shift_down(const char *program) {
   return child;
 }
 
+static bool is_the_c_librarys_own(int number) { return number > SIGSYS && number < SIGRTMIN; }
+
 static void test_no_signal_leaves_a_key_down(const char *program) {
   for (int number = 1; number <= SIGRTMAX; number++) {
-    if (number > SIGSYS && number < SIGRTMIN) continue;  // These are the C library's own.
+    if (is_the_c_librarys_own(number)) continue;
     switch (number) {
       case SIGKILL: case SIGABRT: case SIGBUS: case SIGFPE: case SIGILL: case SIGSEGV:
       case SIGSYS: case SIGTRAP:
@@ -127,6 +129,16 @@ static void test_an_ignored_signal_does_nothing(const char *program, int number)
   tap(child, 2000, KEY_C);
   assert(kill(child.pid, number == SIGHUP ? SIGTERM : SIGHUP) == 0);
   expect_exit(child, 0);
+}
+
+static void test_no_ignored_signal_does_anything(const char *program) {
+  for (int number = 1; number <= SIGRTMAX; number++) {
+    if (number == SIGKILL || number == SIGSTOP || is_the_c_librarys_own(number)) continue;
+
+    // The sanitizer puts handlers of its own on these.
+    if (number == SIGBUS || number == SIGFPE || number == SIGSEGV) continue;
+    test_an_ignored_signal_does_nothing(program, number);
+  }
 }
 
 static void test_an_impossible_time_releases_keys(const char *program, long seconds, long micros) {
@@ -253,9 +265,7 @@ int main(int argc, char **argv) {
   test_a_signal_releases_keys(start(argv[1]), SIGQUIT);
   test_a_signal_releases_keys(start(argv[1]), SIGTERM);
   test_no_signal_leaves_a_key_down(argv[1]);
-  test_an_ignored_signal_does_nothing(argv[1], SIGHUP);
-  test_an_ignored_signal_does_nothing(argv[1], SIGINT);
-  test_an_ignored_signal_does_nothing(argv[1], SIGTSTP);
+  test_no_ignored_signal_does_anything(argv[1]);
   test_an_impossible_time_releases_keys(argv[1], LONG_MAX, 0);
   test_an_impossible_time_releases_keys(argv[1], 1, LONG_MAX);
   test_an_impossible_time_releases_keys(argv[1], 0, (1L << 59) + 1);
