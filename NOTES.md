@@ -84,5 +84,6 @@
 - The daemon releases its keys and exits at the end of its input, and on any signal that would end it
   but SIGKILL or a crash. After a failed read or a time beyond the library's range, it does so with
   exit code 1.
+- A signal that was ignored when the daemon started does nothing, and doesn't release its keys.
 - The daemon passes on an event that isn't a key, such as a wheel's, after the decisions that were
   due by its time. It doesn't wait for a key that's still ambiguous.

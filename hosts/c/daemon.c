@@ -144,6 +144,11 @@ static bool run(struct daemon *daemon, int signals) {
   }
 }
 
+static bool is_ignored(int number) {
+  struct sigaction action;
+  return sigaction(number, NULL, &action) == 0 && action.sa_handler == SIG_IGN;
+}
+
 // Catches every signal that would end the daemon, apart from those of a crash.
 static int catch_stop_signals(void) {
   const int harmless[] = {SIGCHLD, SIGCONT, SIGTSTP, SIGTTIN, SIGTTOU, SIGURG, SIGWINCH};
@@ -153,6 +158,9 @@ static int catch_stop_signals(void) {
   sigfillset(&stops);
   for (size_t i = 0; i < COUNT(harmless); i++) sigdelset(&stops, harmless[i]);
   for (size_t i = 0; i < COUNT(crashes); i++) sigdelset(&stops, crashes[i]);
+  for (int number = 1; number <= SIGRTMAX; number++) {
+    if (is_ignored(number)) sigdelset(&stops, number);  // It would be delivered if it were blocked.
+  }
   sigprocmask(SIG_BLOCK, &stops, NULL);
 
   int signals = signalfd(-1, &stops, 0);
