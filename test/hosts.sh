@@ -19,3 +19,6 @@ diff hosts/c/demo.txt dist/demo.txt
 compile daemon
 compile daemon_test
 dist/daemon_test dist/daemon
+
+compile stall_test
+dist/stall_test dist/daemon

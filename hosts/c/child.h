@@ -2,7 +2,9 @@
 #ifndef CHILD_H
 #define CHILD_H
 
+#define _GNU_SOURCE  // So this file has to be included first.
 #include <assert.h>
+#include <fcntl.h>
 #include <linux/input.h>
 #include <signal.h>
 #include <stdbool.h>
@@ -14,17 +16,17 @@ enum { UP, DOWN, REPEAT };
 struct child { pid_t pid; int input, output; };
 
 // How the daemon is started. Every signal has its usual action, but for one that's ignored.
-struct setup { int ignored; };
+struct setup { int ignored; bool is_nonblocking; };
 
 static inline struct child start_with(const char *program, struct setup setup) {
   int input[2], output[2];
-  assert(pipe(input) == 0 && pipe(output) == 0);
+  assert(pipe2(input, O_CLOEXEC) == 0 && pipe2(output, O_CLOEXEC) == 0);
+  if (setup.is_nonblocking) assert(fcntl(output[1], F_SETFL, O_NONBLOCK) == 0);
   pid_t pid = fork();
   assert(pid >= 0);
   if (pid == 0) {
     dup2(input[0], STDIN_FILENO);
     dup2(output[1], STDOUT_FILENO);
-    close(input[1]);
     for (int number = 1; number <= SIGRTMAX; number++) {
       signal(number, number == setup.ignored ? SIG_IGN : SIG_DFL);
     }

@@ -1,7 +1,7 @@
 // Tests the daemon that's named on the command line.
-#include <limits.h>
-
 #include "child.h"
+
+#include <limits.h>
 
 // Pauses the daemon, so that a slow machine can't make its timer fire between the events.
 static void begin_backlog(struct child child) {
