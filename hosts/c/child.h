@@ -8,6 +8,7 @@
 #include <linux/input.h>
 #include <signal.h>
 #include <stdbool.h>
+#include <sys/socket.h>
 #include <sys/wait.h>
 #include <unistd.h>
 
@@ -16,11 +17,17 @@ enum { UP, DOWN, REPEAT };
 struct child { pid_t pid; int input, output; };
 
 // How the daemon is started. Every signal has its usual action, but for one that's ignored.
-struct setup { int ignored; bool is_nonblocking; };
+struct setup { int ignored; bool is_nonblocking, is_socket; };
 
 static inline struct child start_with(const char *program, struct setup setup) {
   int input[2], output[2];
-  assert(pipe2(input, O_CLOEXEC) == 0 && pipe2(output, O_CLOEXEC) == 0);
+  assert(pipe2(input, O_CLOEXEC) == 0);
+  if (setup.is_socket) {
+    assert(socketpair(AF_UNIX, SOCK_STREAM | SOCK_CLOEXEC, 0, output) == 0);
+    assert(setsockopt(output[1], SOL_SOCKET, SO_SNDBUF, &(int){1 << 16}, sizeof(int)) == 0);
+  } else {
+    assert(pipe2(output, O_CLOEXEC) == 0);
+  }
   if (setup.is_nonblocking) assert(fcntl(output[1], F_SETFL, O_NONBLOCK) == 0);
   pid_t pid = fork();
   assert(pid >= 0);
@@ -91,12 +98,16 @@ static inline void expect_event(struct child child, int type, int code, int valu
   assert(event.type == type && event.code == code && event.value == value);
 }
 
+static inline int exit_code_of(struct child child) {
+  int status;
+  assert(waitpid(child.pid, &status, 0) == child.pid && WIFEXITED(status));
+  return WEXITSTATUS(status);
+}
+
 static inline void expect_exit(struct child child, int code) {
   struct input_event event;
   assert(!next_key(child, &event));
-  int status;
-  assert(waitpid(child.pid, &status, 0) == child.pid);
-  assert(WIFEXITED(status) && WEXITSTATUS(status) == code);
+  assert(exit_code_of(child) == code);
 }
 
 #endif

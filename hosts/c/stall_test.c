@@ -1,20 +1,15 @@
 // Tests the daemon that's named on the command line while nobody reads its output.
 #include "child.h"
 
+#include <err.h>
 #include <stdio.h>
-#include <sys/ioctl.h>
 
-enum { TAPS = 2000 };
+// Each of these is more than an output has room for.
+enum { TAPS = 2000, KEYS = 1500, TURNS = 4000 };
 
 static void sleep_ms(int ms) { usleep(ms * 1000); }
 
-static int unread_bytes(int file) {
-  int count;
-  assert(ioctl(file, FIONREAD, &count) == 0);
-  return count;
-}
-
-// The letter that Linux gives for it, which is R while it's running.
+// Linux's letter for it, which is S while it's waiting and Z once it has exited.
 static char state_of(struct child child) {
   char path[32], state;
   snprintf(path, sizeof path, "/proc/%d/stat", child.pid);
@@ -24,46 +19,117 @@ static char state_of(struct child child) {
   return state;
 }
 
-// Waits until the daemon has sent what it can of all that it has been given.
-static void await_stall(struct child child) {
-  while (unread_bytes(child.output) == 0 || state_of(child) == 'R') sleep_ms(5);
+// What has been read from the daemon's output.
+struct tally { int presses, releases, turns; bool is_down[KEY_CNT + KEYS]; };
+
+// Reads one event, and checks that each key's presses and releases alternate.
+static bool take_event(struct child child, struct tally *tally) {
+  struct input_event event;
+  ssize_t size = read(child.output, &event, sizeof event);
+  if (size == 0) return false;
+
+  assert(size == sizeof event);
+  if (event.type == EV_REL) tally->turns++;
+  if (event.type == EV_KEY) {
+    assert(event.value == (tally->is_down[event.code] ? UP : DOWN));
+    tally->is_down[event.code] = event.value == DOWN;
+    if (event.value == DOWN) tally->presses++; else tally->releases++;
+  }
+  return true;
 }
 
-// Taps A under Shift more often than the output has room for, and ends the input.
-static void flood(struct child child) {
+// Reads the output to its end, by when every press has to have its release.
+static void take_the_rest(struct child child, struct tally *tally) {
+  while (take_event(child, tally)) continue;
+  assert(tally->presses == tally->releases);
+}
+
+// A way to fill the output, and what has to come out in all if nothing is lost.
+struct stall { void (*cause)(struct child, struct tally *); int presses, turns; };
+
+static void flood(struct child child, struct tally *tally) {
   assert(fcntl(child.input, F_SETPIPE_SZ, 1 << 17) > 0);
   put(child, 0, EV_KEY, KEY_LEFTSHIFT, DOWN);
+  assert(take_event(child, tally));
   for (int i = 0; i < 2 * TAPS; i++) put(child, 10 + i * 10, EV_KEY, KEY_A, i % 2 ? UP : DOWN);
   put(child, 50000, EV_KEY, KEY_LEFTSHIFT, UP);
-  await_stall(child);
-  assert(unread_bytes(child.input) > 0);
-  close(child.input);
 }
 
-// Reads the output to its end, checks that every press has its release, and counts the presses.
-static int count_presses(struct child child) {
-  bool is_down[1 << 16] = {false};
-  int presses = 0, releases = 0;
-  for (struct input_event event; next_key(child, &event);) {
-    assert(event.value == (is_down[event.code] ? UP : DOWN));
-    is_down[event.code] = event.value == DOWN;
-    if (event.value == DOWN) presses++; else releases++;
+static void spin_the_wheel(struct child child, struct tally *tally) {
+  assert(fcntl(child.input, F_SETPIPE_SZ, 1 << 17) > 0);
+  put(child, 0, EV_KEY, KEY_LEFTSHIFT, DOWN);
+  assert(take_event(child, tally));
+  for (int i = 0; i < TURNS; i++) put(child, 10 + i, EV_REL, REL_WHEEL, 1);
+}
+
+// This one only fills the output with the releases at the end of the input.
+static void hold_many_keys(struct child child, struct tally *tally) {
+  for (int i = 0; i < KEYS; i++) {
+    put(child, 0, EV_KEY, KEY_CNT + i, DOWN);
+    while (tally->presses <= i) assert(take_event(child, tally));
   }
-  assert(presses == releases);
-  return presses;
 }
 
-static void test_a_flood_waits_for_a_nonblocking_output(const char *program) {
-  struct child child = start_with(program, (struct setup){.is_nonblocking = true});
-  flood(child);
-  sleep_ms(3000);
-  assert(count_presses(child) == 1 + TAPS);
+static const struct stall stalls[] = {
+    {flood, 1 + TAPS, 0}, {spin_the_wheel, 1, TURNS}, {hold_many_keys, KEYS, 0}};
+
+// Returns a daemon whose input has ended, and whose output is full.
+static struct child start_stalled(
+    const char *program, struct setup setup, struct stall stall, struct tally *tally) {
+  struct child child = start_with(program, setup);
+  stall.cause(child, tally);
+  close(child.input);
+  for (char state; (state = state_of(child)) != 'S'; sleep_ms(5)) assert(state != 'Z');
+  return child;
+}
+
+static void expect_nothing_lost(struct child child, struct stall stall, struct tally *tally) {
+  take_the_rest(child, tally);
+  assert(tally->presses == stall.presses && tally->turns == stall.turns);
   expect_exit(child, 0);
+}
+
+static void test_it_waits_for_room(const char *program, struct setup setup, struct stall stall) {
+  struct tally tally = {0};
+  struct child child = start_stalled(program, setup, stall, &tally);
+  sleep_ms(3000);
+  expect_nothing_lost(child, stall, &tally);
+}
+
+static void test_a_closed_output_ends_it(
+    const char *program, struct setup setup, struct stall stall) {
+  struct child child = start_stalled(program, setup, stall, &(struct tally){0});
+  close(child.output);
+  assert(exit_code_of(child) == 1);
+}
+
+static void (*const tests[])(const char *, struct setup, struct stall) = {
+    test_it_waits_for_room,
+    test_a_closed_output_ends_it,
+};
+
+// Tries a test with each stall of each kind of output. They mostly wait, so they run side by side.
+static void try_everywhere(const char *program, size_t test) {
+  for (int kind = 0; kind < 4; kind++) {
+    for (size_t i = 0; i < sizeof stalls / sizeof *stalls; i++) {
+      pid_t pid = fork();
+      assert(pid >= 0);
+      if (pid > 0) continue;
+
+      alarm(30);  // A missing event would otherwise hang the test.
+      struct setup setup = {.is_nonblocking = kind % 2, .is_socket = kind / 2};
+      tests[test](program, setup, stalls[i]);
+      _exit(0);
+    }
+  }
+
+  int failures = 0;
+  for (int status; wait(&status) > 0;) failures += status != 0;
+  if (failures > 0) errx(1, "test %zu failed for %d stalls", test, failures);
 }
 
 int main(int argc, char **argv) {
   assert(argc == 2);
-  alarm(60);  // A missing event would otherwise hang the test.
-  signal(SIGPIPE, SIG_IGN);
-  test_a_flood_waits_for_a_nonblocking_output(argv[1]);
+  signal(SIGPIPE, SIG_IGN);  // Writing to a daemon that has gone then fails an assertion.
+  for (size_t test = 0; test < sizeof tests / sizeof *tests; test++) try_everywhere(argv[1], test);
 }
