@@ -84,6 +84,8 @@
 - The daemon releases its keys and exits at the end of its input, and on any signal that would end it
   but SIGKILL or a crash. After a failed read or a time beyond the library's range, it does so with
   exit code 1.
+- The daemon waits for room in a full output, blocking or not, for as long as it takes, even at the
+  end of its input. An output that's closed ends it with code 1.
 - A signal that was ignored when the daemon started does nothing, and doesn't release its keys.
 - The daemon passes on an event that isn't a key, such as a wheel's, after the decisions that were
   due by its time. It doesn't wait for a key that's still ambiguous.

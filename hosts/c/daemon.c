@@ -60,7 +60,14 @@ static void write_event(taphold_Moment time, uint16_t type, uint16_t code, int32
   struct input_event event = {.type = type, .code = code, .value = value};
   event.input_event_sec = time / SECOND;
   event.input_event_usec = time % SECOND;
-  if (write(STDOUT_FILENO, &event, sizeof event) != sizeof event) err(1, "write");
+  for (size_t sent = 0; sent < sizeof event;) {
+    ssize_t size = write(STDOUT_FILENO, (char *)&event + sent, sizeof event - sent);
+    if (size >= 0) {
+      sent += size;
+    } else if (errno != EAGAIN || poll(&(struct pollfd){STDOUT_FILENO, POLLOUT, 0}, 1, -1) < 0) {
+      err(1, "write");
+    }
+  }
 }
 
 // Sends the events, and sets or stops the timer. That's relative, so any clock may stamp the input.
