@@ -34,6 +34,7 @@ static inline struct child start_with(const char *program, struct setup setup) {
   if (pid == 0) {
     dup2(input[0], STDIN_FILENO);
     dup2(output[1], STDOUT_FILENO);
+    setpgid(0, 0);  // Linux only suspends a group that some other in its session could continue.
     for (int number = 1; number <= SIGRTMAX; number++) {
       signal(number, number == setup.ignored ? SIG_IGN : SIG_DFL);
     }
@@ -96,6 +97,12 @@ static inline void expect_event(struct child child, int type, int code, int valu
     assert(read(child.output, &event, sizeof event) == sizeof event);
   } while (event.type == EV_SYN);
   assert(event.type == type && event.code == code && event.value == value);
+}
+
+static inline void expect_suspended(struct child child, int number) {
+  int status;
+  assert(waitpid(child.pid, &status, WUNTRACED) == child.pid);
+  assert(WIFSTOPPED(status) && WSTOPSIG(status) == number);
 }
 
 static inline int exit_code_of(struct child child) {

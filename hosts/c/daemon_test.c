@@ -2,6 +2,7 @@
 #include "child.h"
 
 #include <limits.h>
+#include <poll.h>
 
 // Pauses the daemon, so that a slow machine can't make its timer fire between the events.
 static void begin_backlog(struct child child) {
@@ -112,6 +113,30 @@ static void test_no_signal_leaves_a_key_down(const char *program) {
     expect_key(child, KEY_LEFTSHIFT, UP);
     expect_exit(child, 0);
   }
+}
+
+static bool has_output(struct child child) {
+  return poll(&(struct pollfd){child.output, POLLIN, 0}, 1, 0) == 1;
+}
+
+static void test_undo_is_released_before_a_suspension(struct child child) {
+  put(child, 0, EV_KEY, KEY_SPACE, DOWN);
+  put(child, 250, EV_KEY, KEY_Z, DOWN);
+  expect_key(child, KEY_LEFTCTRL, DOWN);
+  expect_key(child, KEY_Z, DOWN);
+
+  assert(kill(child.pid, SIGTSTP) == 0);
+  expect_suspended(child, SIGTSTP);
+  assert(has_output(child));
+  expect_key(child, KEY_Z, UP);
+  expect_key(child, KEY_LEFTCTRL, UP);
+
+  assert(kill(child.pid, SIGCONT) == 0);
+  put(child, 5000, EV_KEY, KEY_Z, UP);
+  put(child, 5100, EV_KEY, KEY_SPACE, UP);
+  tap(child, 6000, KEY_B);
+  close(child.input);
+  expect_exit(child, 0);
 }
 
 // Taps A and then B under Shift, with the signal between them.
@@ -266,6 +291,7 @@ int main(int argc, char **argv) {
   test_a_signal_releases_keys(start(argv[1]), SIGTERM);
   test_no_signal_leaves_a_key_down(argv[1]);
   test_no_ignored_signal_does_anything(argv[1]);
+  test_undo_is_released_before_a_suspension(start(argv[1]));
   test_an_impossible_time_releases_keys(argv[1], LONG_MAX, 0);
   test_an_impossible_time_releases_keys(argv[1], 1, LONG_MAX);
   test_an_impossible_time_releases_keys(argv[1], 0, (1L << 59) + 1);
