@@ -86,6 +86,10 @@ static struct child start_with_shift_down(const char *program) {
   return child;
 }
 
+static bool has_output(struct child child) {
+  return poll(&(struct pollfd){child.output, POLLIN, 0}, 1, 0) == 1;
+}
+
 static bool is_the_c_librarys_own(int number) { return number > SIGSYS && number < SIGRTMIN; }
 
 static void test_no_signal_leaves_a_key_down(const char *program) {
@@ -100,8 +104,20 @@ static void test_no_signal_leaves_a_key_down(const char *program) {
     struct child child = start_with_shift_down(program);
     assert(kill(child.pid, number) == 0);
     switch (number) {
-      case SIGCHLD: case SIGCONT: case SIGURG: case SIGWINCH:
-      case SIGSTOP: case SIGTSTP: case SIGTTIN: case SIGTTOU:
+      case SIGTSTP: case SIGTTIN: case SIGTTOU:
+        // Each time, no key may be down while it's suspended, and then Shift can be pressed anew.
+        for (int round = 1; round <= 3; round++) {
+          if (round > 1) assert(kill(child.pid, number) == 0);
+          expect_suspended(child, number);
+          assert(has_output(child));
+          expect_key(child, KEY_LEFTSHIFT, UP);
+          assert(kill(child.pid, SIGCONT) == 0);
+          put(child, round * 1000, EV_KEY, KEY_LEFTSHIFT, DOWN);
+          expect_key(child, KEY_LEFTSHIFT, DOWN);
+        }
+        close(child.input);
+        break;
+      case SIGCHLD: case SIGCONT: case SIGURG: case SIGWINCH: case SIGSTOP:
         // These don't end a program, so the daemon has to carry on.
         assert(kill(child.pid, SIGCONT) == 0);
         put(child, 10, EV_KEY, KEY_A, DOWN);
@@ -113,10 +129,6 @@ static void test_no_signal_leaves_a_key_down(const char *program) {
     expect_key(child, KEY_LEFTSHIFT, UP);
     expect_exit(child, 0);
   }
-}
-
-static bool has_output(struct child child) {
-  return poll(&(struct pollfd){child.output, POLLIN, 0}, 1, 0) == 1;
 }
 
 static void test_undo_is_released_before_a_suspension(struct child child) {
@@ -135,6 +147,18 @@ static void test_undo_is_released_before_a_suspension(struct child child) {
   put(child, 5000, EV_KEY, KEY_Z, UP);
   put(child, 5100, EV_KEY, KEY_SPACE, UP);
   tap(child, 6000, KEY_B);
+  close(child.input);
+  expect_exit(child, 0);
+}
+
+// A daemon that missed this SIGCONT would stay suspended, and leave the keyboard dead.
+static void test_it_can_be_continued_at_any_moment(struct child child) {
+  for (int round = 0; round < 500; round++) {
+    assert(kill(child.pid, SIGTSTP) == 0);
+    for (volatile int spin = 0; spin < round * 100; spin++) continue;
+    assert(kill(child.pid, SIGCONT) == 0);
+    tap(child, round * 1000, KEY_A);
+  }
   close(child.input);
   expect_exit(child, 0);
 }
@@ -225,6 +249,31 @@ static void test_typing_is_kept_wherever_input_is_lost(const char *program) {
   }
 }
 
+// Whichever way everything is released, a key that's held back is typed without its Control.
+static void test_a_release_of_everything_makes_no_shortcut(const char *program, int number) {
+  struct child child = start(program);
+  begin_backlog(child);
+  put(child, 0, EV_KEY, KEY_LEFTCTRL, DOWN);
+
+  // The clock then steps back a day, so that a slow machine can't make the timer fire.
+  put(child, 86400000, EV_KEY, KEY_D, DOWN);
+  put(child, 0, EV_KEY, KEY_Q, UP);
+  put(child, 0, EV_REL, REL_WHEEL, 1);
+  assert(kill(child.pid, SIGCONT) == 0);
+  expect_key(child, KEY_LEFTCTRL, DOWN);
+  expect_event(child, EV_REL, REL_WHEEL, 1);
+
+  assert(kill(child.pid, number) == 0);
+  expect_key(child, KEY_LEFTCTRL, UP);
+  expect_key(child, KEY_D, DOWN);
+  expect_key(child, KEY_D, UP);
+  if (number == SIGTSTP) {
+    expect_suspended(child, number);
+    end_backlog(child);
+  }
+  expect_exit(child, 0);
+}
+
 // Taps a key from 0 to 60 ms. Then presses `first` at `ms`, with `second` unless that's 0, and keeps
 // them down for a second. Returns the first key that comes out after the tap.
 static int hold_after_tap(const char *program, int tapped, int ms, int first, int second) {
@@ -292,6 +341,9 @@ int main(int argc, char **argv) {
   test_no_signal_leaves_a_key_down(argv[1]);
   test_no_ignored_signal_does_anything(argv[1]);
   test_undo_is_released_before_a_suspension(start(argv[1]));
+  test_it_can_be_continued_at_any_moment(start(argv[1]));
+  test_a_release_of_everything_makes_no_shortcut(argv[1], SIGTERM);
+  test_a_release_of_everything_makes_no_shortcut(argv[1], SIGTSTP);
   test_an_impossible_time_releases_keys(argv[1], LONG_MAX, 0);
   test_an_impossible_time_releases_keys(argv[1], 1, LONG_MAX);
   test_an_impossible_time_releases_keys(argv[1], 0, (1L << 59) + 1);
