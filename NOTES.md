@@ -19,6 +19,8 @@
 7. **Combinations are whole.** A combination's key never goes down without its modifier.
 8. **A loss makes no shortcut.** A key that's typed only because everything was released has no
    modifier on it but Shift, or its own as a combination.
+9. **The daemon leaves no key down.** While its output is being read, it never exits or is suspended
+   with a key down, except by SIGKILL, SIGSTOP or a crash.
 
 ## Other rules
 - A **combination** presses its modifier and then its key, and releases them in the other order.
@@ -86,6 +88,10 @@
   exit code 1.
 - The daemon waits for room in a full output, blocking or not, for as long as it takes, even at the
   end of its input. An output that's closed ends it with code 1.
+- On SIGTSTP, SIGTTIN or SIGTTOU, the daemon releases its keys and is then suspended. Once continued,
+  it carries on with its unread input as if every key were up. If SIGCONT comes first, or Linux won't
+  suspend it because its process group is orphaned, it may release its keys and just carry on.
+- The daemon's input isn't meant to be its terminal. Reading that in the background is a failed read.
 - A signal that was ignored when the daemon started does nothing, and doesn't release its keys.
 - The daemon passes on an event that isn't a key, such as a wheel's, after the decisions that were
   due by its time. It doesn't wait for a key that's still ambiguous.

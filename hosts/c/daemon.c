@@ -17,11 +17,16 @@ enum { VALUE_RELEASE, VALUE_PRESS, VALUE_REPEAT };
 // The library aborts on a time that's further from 0 than this.
 static const taphold_Moment max_time = (int64_t)1 << 59;
 
+// Signals that are blocked, and a file that's readable while one is pending. It's never read, so
+// the signal stays pending.
+struct signals { sigset_t set; int file; };
+
 struct daemon {
   taphold_Resolver resolver;
   taphold_Moment now;  // This and the deadline are on the clock that stamps the input.
   taphold_MomentOrNone deadline;
   int timer;
+  struct signals ends, suspends;
   struct input_event input;
   size_t bytes_read;
 };
@@ -89,6 +94,11 @@ static void act_on(struct daemon *daemon, taphold_Output output) {
   taphold_drop_Output(&output);
 }
 
+// The time stays as it was, since the keys may have come up long before now.
+static void release_all(struct daemon *daemon) {
+  act_on(daemon, taphold_Resolver_release_all(&daemon->resolver, daemon->now));
+}
+
 static __int128 time_of(struct input_event event) {
   return (__int128)event.input_event_sec * SECOND + event.input_event_usec;
 }
@@ -96,8 +106,7 @@ static __int128 time_of(struct input_event event) {
 // Repeats are dropped, since the desktop makes its own for the virtual key that's down.
 static void handle(struct daemon *daemon, struct input_event event) {
   if (event.type == EV_SYN && event.code == SYN_DROPPED) {
-    // The time stays as it was, since the keys may have come up long before this event.
-    act_on(daemon, taphold_Resolver_release_all(&daemon->resolver, daemon->now));
+    release_all(daemon);
     return;
   }
 
@@ -132,16 +141,30 @@ static ssize_t read_input(struct daemon *daemon) {
   return size;
 }
 
+// Lets a pending signal suspend the daemon, unless SIGCONT has come since and canceled it.
+static void suspend(const struct signals *suspends) {
+  sigprocmask(SIG_UNBLOCK, &suspends->set, NULL);
+  sigprocmask(SIG_BLOCK, &suspends->set, NULL);
+}
+
 // Runs until a signal or the end of the input. Returns false, with errno set, if it can't go on.
-static bool run(struct daemon *daemon, int signals) {
+static bool run(struct daemon *daemon) {
+  enum { ENDS, SUSPENDS, INPUT, TIMER };
   struct pollfd waits[] = {
-      {signals, POLLIN, 0}, {STDIN_FILENO, POLLIN, 0}, {daemon->timer, POLLIN, 0}};
+      [ENDS] = {daemon->ends.file, POLLIN, 0},
+      [SUSPENDS] = {daemon->suspends.file, POLLIN, 0},
+      [INPUT] = {STDIN_FILENO, POLLIN, 0},
+      [TIMER] = {daemon->timer, POLLIN, 0},
+  };
   for (;;) {
     if (poll(waits, COUNT(waits), -1) < 0) return false;
-    if (waits[0].revents) return true;
+    if (waits[ENDS].revents) return true;
 
-    // Input comes before the timer, since it may have a release from before the deadline.
-    if (waits[1].revents) {
+    if (waits[SUSPENDS].revents) {
+      release_all(daemon);
+      suspend(&daemon->suspends);
+    } else if (waits[INPUT].revents) {
+      // Input comes before the timer, since it may have a release from before the deadline.
       ssize_t size = read_input(daemon);
       if (size <= 0) return size == 0;
     } else {
@@ -156,33 +179,49 @@ static bool is_ignored(int number) {
   return sigaction(number, NULL, &action) == 0 && action.sa_handler == SIG_IGN;
 }
 
-// Catches every signal that would end the daemon, apart from those of a crash.
-static int catch_stop_signals(void) {
-  const int harmless[] = {SIGCHLD, SIGCONT, SIGTSTP, SIGTTIN, SIGTTOU, SIGURG, SIGWINCH};
-  const int crashes[] = {SIGABRT, SIGBUS, SIGFPE, SIGILL, SIGSEGV, SIGSYS, SIGTRAP};
+enum effect { ENDS_IT, SUSPENDS_IT, LEFT_ALONE };
 
-  sigset_t stops;
-  sigfillset(&stops);
-  for (size_t i = 0; i < COUNT(harmless); i++) sigdelset(&stops, harmless[i]);
-  for (size_t i = 0; i < COUNT(crashes); i++) sigdelset(&stops, crashes[i]);
-  for (int number = 1; number <= SIGRTMAX; number++) {
-    if (is_ignored(number)) sigdelset(&stops, number);  // It would be delivered if it were blocked.
+static enum effect effect_of(int number) {
+  if (is_ignored(number)) return LEFT_ALONE;  // It would be delivered if it were blocked.
+
+  switch (number) {
+    case SIGCHLD: case SIGCONT: case SIGURG: case SIGWINCH:
+      return LEFT_ALONE;  // These are harmless.
+    case SIGABRT: case SIGBUS: case SIGFPE: case SIGILL: case SIGSEGV: case SIGSYS: case SIGTRAP:
+      return LEFT_ALONE;  // These mean a crash.
+    case SIGSTOP: case SIGTSTP: case SIGTTIN: case SIGTTOU:
+      return SUSPENDS_IT;
+    default:
+      return ENDS_IT;
   }
-  sigprocmask(SIG_BLOCK, &stops, NULL);
+}
 
-  int signals = signalfd(-1, &stops, 0);
-  if (signals < 0) err(1, "signalfd");
+static struct signals catch_signals(enum effect effect) {
+  struct signals signals;
+  sigemptyset(&signals.set);
+  for (int number = 1; number <= SIGRTMAX; number++) {
+    if (effect_of(number) == effect) sigaddset(&signals.set, number);
+  }
+  sigprocmask(SIG_BLOCK, &signals.set, NULL);
+
+  signals.file = signalfd(-1, &signals.set, 0);
+  if (signals.file < 0) err(1, "signalfd");
   return signals;
 }
 
 int main(void) {
-  struct daemon daemon = {.resolver = new_resolver(), .timer = timerfd_create(CLOCK_MONOTONIC, 0)};
+  struct daemon daemon = {
+      .resolver = new_resolver(),
+      .timer = timerfd_create(CLOCK_MONOTONIC, 0),
+      .ends = catch_signals(ENDS_IT),
+      .suspends = catch_signals(SUSPENDS_IT),
+  };
   if (daemon.timer < 0) err(1, "timerfd_create");
 
-  bool ok = run(&daemon, catch_stop_signals());
+  bool ok = run(&daemon);
   if (!ok) warn("can't read the input");
 
-  act_on(&daemon, taphold_Resolver_release_all(&daemon.resolver, daemon.now));
+  release_all(&daemon);
   taphold_drop_Resolver(&daemon.resolver);
   return ok ? 0 : 1;
 }
