@@ -16,8 +16,9 @@ enum { UP, DOWN, REPEAT };
 
 struct child { pid_t pid; int input, output; };
 
-// How the daemon is started. Every signal has its usual action, but for one that's ignored.
-struct setup { int ignored; bool is_nonblocking, is_socket; };
+// How the daemon is started. Every signal has its usual action, but for one that's ignored. Its
+// standard error is the test's own, unless `errors` is another file.
+struct setup { int ignored, errors; bool is_nonblocking, is_socket; };
 
 static inline struct child start_with(const char *program, struct setup setup) {
   int input[2], output[2];
@@ -34,6 +35,7 @@ static inline struct child start_with(const char *program, struct setup setup) {
   if (pid == 0) {
     dup2(input[0], STDIN_FILENO);
     dup2(output[1], STDOUT_FILENO);
+    if (setup.errors) dup2(setup.errors, STDERR_FILENO);
     setpgid(0, 0);  // Linux only suspends a group that some other in its session could continue.
     for (int number = 1; number <= SIGRTMAX; number++) {
       signal(number, number == setup.ignored ? SIG_IGN : SIG_DFL);

@@ -3,11 +3,32 @@
 
 #include <err.h>
 #include <stdio.h>
+#include <string.h>
+#include <sys/mman.h>
+#include <time.h>
 
 // Each of these is more than an output has room for.
 enum { TAPS = 2000, KEYS = 1500, TURNS = 4000 };
 
 static void sleep_ms(int ms) { usleep(ms * 1000); }
+
+static long now_ms(void) {
+  struct timespec now;
+  assert(clock_gettime(CLOCK_MONOTONIC, &now) == 0);
+  return now.tv_sec * 1000 + now.tv_nsec / 1000000;
+}
+
+// Returns a time from just before the signal.
+static long send_signal(struct child child, int number) {
+  long sent = now_ms();
+  assert(kill(child.pid, number) == 0);
+  return sent;
+}
+
+static void expect_a_second_since(long sent) {
+  long taken = now_ms() - sent;
+  assert(taken >= 1000 && taken < 2000);
+}
 
 // Linux's letter for it, which is S while it's waiting and Z once it has exited.
 static char state_of(struct child child) {
@@ -103,9 +124,46 @@ static void test_a_closed_output_ends_it(
   assert(exit_code_of(child) == 1);
 }
 
+static void test_a_signal_ends_it(const char *program, struct setup setup, struct stall stall) {
+  setup.errors = memfd_create("errors", 0);
+  struct child child = start_stalled(program, setup, stall, &(struct tally){0});
+  long sent = send_signal(child, SIGTERM);
+  assert(exit_code_of(child) == 1);
+  expect_a_second_since(sent);
+
+  char message[200] = "";
+  assert(pread(setup.errors, message, sizeof message - 1, 0) > 0);
+  assert(strstr(message, "keys may be left down"));
+}
+
+static void test_it_delivers_before_it_ends(
+    const char *program, struct setup setup, struct stall stall) {
+  struct tally tally = {0};
+  struct child child = start_stalled(program, setup, stall, &tally);
+  send_signal(child, SIGTERM);
+  sleep_ms(300);
+  take_the_rest(child, &tally);
+  expect_exit(child, 0);
+}
+
+static void test_a_signal_suspends_it(const char *program, struct setup setup, struct stall stall) {
+  struct tally tally = {0};
+  struct child child = start_stalled(program, setup, stall, &tally);
+  long sent = send_signal(child, SIGTSTP);
+  expect_suspended(child, SIGTSTP);
+  expect_a_second_since(sent);
+
+  send_signal(child, SIGCONT);
+  sleep_ms(1300);  // It has no time limit now.
+  expect_nothing_lost(child, stall, &tally);
+}
+
 static void (*const tests[])(const char *, struct setup, struct stall) = {
     test_it_waits_for_room,
     test_a_closed_output_ends_it,
+    test_a_signal_ends_it,
+    test_it_delivers_before_it_ends,
+    test_a_signal_suspends_it,
 };
 
 // Tries a test with each stall of each kind of output. They mostly wait, so they run side by side.
@@ -116,7 +174,7 @@ static void try_everywhere(const char *program, size_t test) {
       assert(pid >= 0);
       if (pid > 0) continue;
 
-      alarm(30);  // A missing event would otherwise hang the test.
+      alarm(15);  // A missing event would otherwise hang the test.
       struct setup setup = {.is_nonblocking = kind % 2, .is_socket = kind / 2};
       tests[test](program, setup, stalls[i]);
       _exit(0);
