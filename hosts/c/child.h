@@ -6,6 +6,7 @@
 #include <assert.h>
 #include <fcntl.h>
 #include <linux/input.h>
+#include <poll.h>
 #include <signal.h>
 #include <stdbool.h>
 #include <sys/socket.h>
@@ -17,7 +18,7 @@ enum { UP, DOWN, REPEAT };
 struct child { pid_t pid; int input, output; };
 
 // How the daemon is started. Every signal has its usual action, but for one that's ignored. Its
-// standard error is the test's own, unless `errors` is another file.
+// standard error is the test's own, unless `errors` is another file, or STDOUT_FILENO for its output.
 struct setup { int ignored, errors; bool is_nonblocking, is_socket; };
 
 static inline struct child start_with(const char *program, struct setup setup) {
@@ -59,6 +60,10 @@ static inline void put(struct child child, int ms, int type, int code, int value
   event.input_event_sec = 1800000000 + ms / 1000;
   event.input_event_usec = ms % 1000 * 1000;
   for (size_t i = 0; i < sizeof event; i++) assert(write(child.input, (char *)&event + i, 1) == 1);
+}
+
+static inline bool has_output(struct child child) {
+  return poll(&(struct pollfd){child.output, POLLIN, 0}, 1, 0) == 1;
 }
 
 static inline bool next_key(struct child child, struct input_event *event) {

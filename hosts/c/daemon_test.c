@@ -2,7 +2,6 @@
 #include "child.h"
 
 #include <limits.h>
-#include <poll.h>
 
 // Pauses the daemon, so that a slow machine can't make its timer fire between the events.
 static void begin_backlog(struct child child) {
@@ -84,10 +83,6 @@ static struct child start_with_shift_down(const char *program) {
   put(child, 0, EV_KEY, KEY_LEFTSHIFT, DOWN);
   expect_key(child, KEY_LEFTSHIFT, DOWN);
   return child;
-}
-
-static bool has_output(struct child child) {
-  return poll(&(struct pollfd){child.output, POLLIN, 0}, 1, 0) == 1;
 }
 
 static bool is_the_c_librarys_own(int number) { return number > SIGSYS && number < SIGRTMIN; }

@@ -30,7 +30,7 @@ static void expect_a_second_since(long sent) {
   assert(taken >= 1000 && taken < 2000);
 }
 
-// Linux's letter for it, which is S while it's waiting and Z once it has exited.
+// Linux's letter for it, which is S while it's waiting, T while suspended and Z once it has exited.
 static char state_of(struct child child) {
   char path[32], state;
   snprintf(path, sizeof path, "/proc/%d/stat", child.pid);
@@ -94,13 +94,17 @@ static void hold_many_keys(struct child child, struct tally *tally) {
 static const struct stall stalls[] = {
     {flood, 1 + TAPS, 0}, {spin_the_wheel, 1, TURNS}, {hold_many_keys, KEYS, 0}};
 
+static void await_rest(struct child child) {
+  for (char state; (state = state_of(child)) != 'S'; sleep_ms(5)) assert(state != 'Z');
+}
+
 // Returns a daemon whose input has ended, and whose output is full.
 static struct child start_stalled(
     const char *program, struct setup setup, struct stall stall, struct tally *tally) {
   struct child child = start_with(program, setup);
   stall.cause(child, tally);
   close(child.input);
-  for (char state; (state = state_of(child)) != 'S'; sleep_ms(5)) assert(state != 'Z');
+  await_rest(child);
   return child;
 }
 
@@ -158,16 +162,108 @@ static void test_a_signal_suspends_it(const char *program, struct setup setup, s
   expect_nothing_lost(child, stall, &tally);
 }
 
+static void test_it_delivers_before_it_is_suspended(
+    const char *program, struct setup setup, struct stall stall) {
+  struct tally tally = {0};
+  struct child child = start_stalled(program, setup, stall, &tally);
+  send_signal(child, SIGTTOU);
+  sleep_ms(300);
+  while (state_of(child) != 'T' || has_output(child)) {
+    if (has_output(child)) assert(take_event(child, &tally)); else sleep_ms(1);
+  }
+  assert(tally.presses == tally.releases);
+
+  send_signal(child, SIGCONT);
+  expect_nothing_lost(child, stall, &tally);
+}
+
+// With the input still open, it may be the signal's own releases that fill the output. Its message
+// can't be written either, and more signals keep coming.
+static void test_nothing_puts_off_its_end(
+    const char *program, struct setup setup, struct stall stall) {
+  setup.errors = STDOUT_FILENO;
+  struct child child = start_with(program, setup);
+  stall.cause(child, &(struct tally){0});
+  await_rest(child);
+
+  const int more[] = {SIGTSTP, SIGTERM, SIGURG, SIGALRM, SIGCONT, SIGTTIN, SIGINT};
+  long sent = send_signal(child, SIGHUP);
+  for (size_t i = 0; state_of(child) != 'Z'; i++) {
+    send_signal(child, more[i % (sizeof more / sizeof *more)]);
+    sleep_ms(50);
+  }
+  expect_a_second_since(sent);
+  assert(exit_code_of(child) == 1);
+}
+
+static void test_an_end_outranks_a_suspension(
+    const char *program, struct setup setup, struct stall stall) {
+  struct child child = start_stalled(program, setup, stall, &(struct tally){0});
+  send_signal(child, SIGTSTP);
+  sleep_ms(200);
+  long sent = send_signal(child, SIGINT);
+  assert(exit_code_of(child) == 1);
+  expect_a_second_since(sent);
+}
+
+static void test_it_can_be_ended_after_a_suspension(
+    const char *program, struct setup setup, struct stall stall) {
+  struct tally tally = {0};
+  struct child child = start_stalled(program, setup, stall, &tally);
+  send_signal(child, SIGTTIN);
+  expect_suspended(child, SIGTTIN);
+  send_signal(child, SIGTERM);
+  send_signal(child, SIGCONT);
+  sleep_ms(300);
+  take_the_rest(child, &tally);
+  expect_exit(child, 0);
+}
+
+static void test_a_canceled_or_ignored_signal_loses_nothing(
+    const char *program, struct setup setup, struct stall stall) {
+  setup.ignored = SIGHUP;
+  struct tally tally = {0};
+  struct child child = start_stalled(program, setup, stall, &tally);
+  send_signal(child, SIGHUP);
+  send_signal(child, SIGTSTP);
+  sleep_ms(200);
+  send_signal(child, SIGCONT);
+  sleep_ms(1300);
+  expect_nothing_lost(child, stall, &tally);
+}
+
+static void test_a_later_suspension_has_its_own_second(
+    const char *program, struct setup setup, struct stall stall) {
+  struct tally tally = {0};
+  struct child child = start_stalled(program, setup, stall, &tally);
+  send_signal(child, SIGTSTP);
+  sleep_ms(100);
+  send_signal(child, SIGCONT);
+  sleep_ms(500);
+  long sent = send_signal(child, SIGTSTP);
+  expect_suspended(child, SIGTSTP);
+  expect_a_second_since(sent);
+
+  send_signal(child, SIGCONT);
+  expect_nothing_lost(child, stall, &tally);
+}
+
 static void (*const tests[])(const char *, struct setup, struct stall) = {
     test_it_waits_for_room,
     test_a_closed_output_ends_it,
     test_a_signal_ends_it,
     test_it_delivers_before_it_ends,
     test_a_signal_suspends_it,
+    test_it_delivers_before_it_is_suspended,
+    test_nothing_puts_off_its_end,
+    test_an_end_outranks_a_suspension,
+    test_it_can_be_ended_after_a_suspension,
+    test_a_canceled_or_ignored_signal_loses_nothing,
+    test_a_later_suspension_has_its_own_second,
 };
 
 // Tries a test with each stall of each kind of output. They mostly wait, so they run side by side.
-static void try_everywhere(const char *program, size_t test) {
+static bool passes_everywhere(const char *program, size_t test) {
   for (int kind = 0; kind < 4; kind++) {
     for (size_t i = 0; i < sizeof stalls / sizeof *stalls; i++) {
       pid_t pid = fork();
@@ -183,11 +279,16 @@ static void try_everywhere(const char *program, size_t test) {
 
   int failures = 0;
   for (int status; wait(&status) > 0;) failures += status != 0;
-  if (failures > 0) errx(1, "test %zu failed for %d stalls", test, failures);
+  if (failures > 0) warnx("test %zu failed for %d stalls", test, failures);
+  return failures == 0;
 }
 
 int main(int argc, char **argv) {
   assert(argc == 2);
   signal(SIGPIPE, SIG_IGN);  // Writing to a daemon that has gone then fails an assertion.
-  for (size_t test = 0; test < sizeof tests / sizeof *tests; test++) try_everywhere(argv[1], test);
+  bool ok = true;
+  for (size_t test = 0; test < sizeof tests / sizeof *tests; test++) {
+    ok &= passes_everywhere(argv[1], test);
+  }
+  return ok ? 0 : 1;
 }
