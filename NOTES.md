@@ -91,6 +91,13 @@
 - On SIGTSTP, SIGTTIN or SIGTTOU, the daemon releases its keys and is then suspended. Once continued,
   it carries on with its unread input as if every key were up. If SIGCONT comes first, or Linux won't
   suspend it because its process group is orphaned, it may release its keys and just carry on.
+- After a signal to end or to suspend, the daemon has one second to deliver what it owes, which is
+  its releases and the answers to the input that it has read. If it can't, it exits with a message
+  and code 1, or is suspended and sends the rest once continued. For rule 9, an output that takes
+  longer than that isn't being read.
+- A signal to end takes over from one to suspend, and has its own second, which no later signal
+  extends. If the daemon is already suspended, that second starts when it's continued.
+- The daemon gives up a message that standard error has no room for.
 - The daemon's input isn't meant to be its terminal. Reading that in the background is a failed read.
 - A signal that was ignored when the daemon started does nothing, and doesn't release its keys.
 - The daemon passes on an event that isn't a key, such as a wheel's, after the decisions that were

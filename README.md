@@ -128,6 +128,27 @@ combination still has its own modifier.
 **The price is that a shortcut that you did mean comes out as its letter.** Hold F for Control and
 press D, and if the keyboard is lost before D is decided, you get "d" and not Control+D.
 
+## Stop or suspend the daemon
+
+The daemon releases its keys before it exits or is suspended. A signal that it was started to ignore
+does nothing, so it works under `nohup`. If its output is full, blocking or not, it waits for room and
+loses nothing.
+
+| After | It has this long to deliver what it owes | If it can't |
+|-|-|-|
+| The end of its input | As long as it takes | |
+| A signal that would end it, such as SIGTERM | One second | It says so, and exits with code 1 |
+| SIGTSTP, SIGTTIN or SIGTTOU | One second | It's suspended, and sends the rest once continued |
+
+Once continued, it carries on as if every key were up, so press a modifier again to get it back.
+
+**Keys can still be left down** if:
+
+- The output is closed, or can't be written to. The daemon exits with code 1.
+- The output isn't read within that second, or is read too slowly. A full pipe only has room again
+  once 4 KB of it has been read. After a suspension, the keys come up when the daemon is continued.
+- The daemon gets SIGKILL, or crashes. Under SIGSTOP, its keys stay as they are until it's continued.
+
 ## What's proved, and what's tested
 
 Here a *real* key is one that you press, and a *virtual* key is one that the library sends. A real
@@ -201,7 +222,8 @@ The tests have examples, random sessions for each rule, and a comparison with a 
 sees the whole session at once. The sessions include a real Shift, `release_all`, early and missed
 timers, marks, combinations, typing and repeat times, and a chord time that's shorter than the tap
 time, equal or longer. test/hosts.sh tests the C callers under sanitizers, and the daemon through
-pipes. Nothing has been tried on a real keyboard.
+pipes. That includes each signal, ignored or not, and pipes and sockets that are full, blocking or
+not. Nothing has been tried on a real keyboard.
 
 Arguments from C are checked at run time. An invalid enum, a time beyond ±2⁵⁹ µs or a timing beyond
 ±2⁶⁰ µs aborts, so don't pass `INT64_MAX` for "never". The count of inputs also aborts if it

@@ -18,7 +18,7 @@ enum { UP, DOWN, REPEAT };
 struct child { pid_t pid; int input, output; };
 
 // How the daemon is started. Every signal has its usual action, but for one that's ignored. Its
-// standard error is the test's own, unless `errors` is another file, or STDOUT_FILENO for its output.
+// standard error is the test's own, unless `errors` is another file, such as its STDOUT_FILENO.
 struct setup { int ignored, errors; bool is_nonblocking, is_socket; };
 
 static inline struct child start_with(const char *program, struct setup setup) {

@@ -5,30 +5,40 @@
 #include <linux/input.h>
 #include <poll.h>
 #include <signal.h>
+#include <stdlib.h>
+#include <string.h>
 #include <sys/signalfd.h>
 #include <sys/timerfd.h>
+#include <time.h>
 #include <unistd.h>
 
 #include "bindings.h"
 
 enum { SECOND = 1000000 };
+enum { NO_FILE = -1 };  // `poll` passes over this.
 enum { VALUE_RELEASE, VALUE_PRESS, VALUE_REPEAT };
 
 // The library aborts on a time that's further from 0 than this.
 static const taphold_Moment max_time = (int64_t)1 << 59;
 
-// Signals that are blocked, and a file that's readable while one is pending. It's never read, so
-// the signal stays pending.
-struct signals { sigset_t set; int file; };
+// The events that the output is owed. No input is read until it has taken them.
+struct outbox { struct input_event *events; size_t count, capacity, bytes_sent; };
+
+// Interrupts a blocking write every 20 ms, so that the daemon can look for signals. Making the
+// output non-blocking would do so for every program that shares it.
+struct ticker { timer_t timer; bool is_on; };
 
 struct daemon {
   taphold_Resolver resolver;
   taphold_Moment now;  // This and the deadline are on the clock that stamps the input.
   taphold_MomentOrNone deadline;
   int timer;
-  struct signals ends, suspends;
+  int grace_timer;  // This times the second after a signal.
+  int ends_or_suspends, ends_or_continues;  // These are from `catch_signals`.
   struct input_event input;
   size_t bytes_read;
+  struct outbox outbox;
+  struct ticker ticker;
 };
 
 static taphold_Resolver new_resolver(void) {
@@ -61,36 +71,85 @@ static taphold_Resolver new_resolver(void) {
   return made.ok;
 }
 
-static void write_event(taphold_Moment time, uint16_t type, uint16_t code, int32_t value) {
-  struct input_event event = {.type = type, .code = code, .value = value};
-  event.input_event_sec = time / SECOND;
-  event.input_event_usec = time % SECOND;
-  for (size_t sent = 0; sent < sizeof event;) {
-    ssize_t size = write(STDOUT_FILENO, (char *)&event + sent, sizeof event - sent);
-    if (size >= 0) {
-      sent += size;
-    } else if (errno != EAGAIN || poll(&(struct pollfd){STDOUT_FILENO, POLLOUT, 0}, 1, -1) < 0) {
-      err(1, "write");
-    }
-  }
+static void on_tick(int number) { (void)number; }
+
+// It uses SIGURG, which does nothing to a program anyway.
+static struct ticker new_ticker(void) {
+  sigset_t ticks;
+  sigemptyset(&ticks);
+  sigaddset(&ticks, SIGURG);
+  sigaction(SIGURG, &(struct sigaction){.sa_handler = on_tick}, NULL);
+  sigprocmask(SIG_UNBLOCK, &ticks, NULL);
+
+  struct ticker ticker = {0};
+  struct sigevent tick = {.sigev_notify = SIGEV_SIGNAL, .sigev_signo = SIGURG};
+  if (timer_create(CLOCK_MONOTONIC, &tick, &ticker.timer) < 0) err(1, "timer_create");
+  return ticker;
 }
 
-// Sends the events, and sets or stops the timer. That's relative, so any clock may stamp the input.
+static void set_ticker(struct ticker *ticker, bool is_on) {
+  if (ticker->is_on == is_on) return;
+
+  ticker->is_on = is_on;
+  struct timespec period = {0, is_on ? MS(20) * 1000 : 0};
+  struct itimerspec setting = {period, period};
+  if (timer_settime(ticker->timer, 0, &setting, NULL) < 0) err(1, "timer_settime");
+}
+
+static int new_timer(void) {
+  int timer = timerfd_create(CLOCK_MONOTONIC, 0);
+  if (timer < 0) err(1, "timerfd_create");
+  return timer;
+}
+
+// A wait of 0 stops it.
+static void set_timer(int timer, int64_t wait) {
+  struct itimerspec setting = {.it_value = {wait / SECOND, wait % SECOND * 1000}};
+  if (timerfd_settime(timer, 0, &setting, NULL) < 0) err(1, "timerfd_settime");
+}
+
+static void add_event(struct daemon *daemon, uint16_t type, uint16_t code, int32_t value) {
+  struct input_event event = {.type = type, .code = code, .value = value};
+  event.input_event_sec = daemon->now / SECOND;
+  event.input_event_usec = daemon->now % SECOND;
+
+  struct outbox *outbox = &daemon->outbox;
+  if (outbox->count == outbox->capacity) {
+    outbox->capacity = 2 * outbox->capacity + 16;
+    outbox->events = reallocarray(outbox->events, outbox->capacity, sizeof event);
+    if (!outbox->events) err(1, "reallocarray");
+  }
+  outbox->events[outbox->count++] = event;
+}
+
+// Writes what the output has room for, an event at a time, and returns whether that was all.
+static bool send_events(struct daemon *daemon) {
+  struct outbox *outbox = &daemon->outbox;
+  const size_t event_size = sizeof *outbox->events;
+  while (outbox->bytes_sent < outbox->count * event_size) {
+    set_ticker(&daemon->ticker, true);
+    char *rest = (char *)outbox->events + outbox->bytes_sent;
+    ssize_t size = write(STDOUT_FILENO, rest, event_size - outbox->bytes_sent % event_size);
+    if (size < 0 && (errno == EAGAIN || errno == EINTR)) return false;
+    if (size < 0) err(1, "write");
+    outbox->bytes_sent += size;
+  }
+
+  outbox->count = outbox->bytes_sent = 0;
+  return true;
+}
+
+// Adds the events, and sets or stops the timer. That's relative, so any clock may stamp the input.
 static void act_on(struct daemon *daemon, taphold_Output output) {
   for (size_t i = 0; i < output.events.size; i++) {
     taphold_KeyEvent event = output.events.data[i];
     int value = event.motion == taphold_Motion_press ? VALUE_PRESS : VALUE_RELEASE;
-    write_event(daemon->now, EV_KEY, event.key, value);
-    write_event(daemon->now, EV_SYN, SYN_REPORT, 0);
+    add_event(daemon, EV_KEY, event.key, value);
+    add_event(daemon, EV_SYN, SYN_REPORT, 0);
   }
 
   daemon->deadline = output.deadline;
-  struct itimerspec setting = {0};
-  if (output.deadline.is_some) {
-    int64_t wait = output.deadline.value - daemon->now;
-    setting.it_value = (struct timespec){wait / SECOND, wait % SECOND * 1000};
-  }
-  if (timerfd_settime(daemon->timer, 0, &setting, NULL) < 0) err(1, "timerfd_settime");
+  set_timer(daemon->timer, output.deadline.is_some ? output.deadline.value - daemon->now : 0);
   taphold_drop_Output(&output);
 }
 
@@ -117,7 +176,7 @@ static void handle(struct daemon *daemon, struct input_event event) {
   }
 
   if (event.type != EV_KEY) {
-    write_event(daemon->now, event.type, event.code, event.value);
+    add_event(daemon, event.type, event.code, event.value);
   } else if (event.value != VALUE_REPEAT) {
     taphold_Motion motion =
         event.value == VALUE_RELEASE ? taphold_Motion_release : taphold_Motion_press;
@@ -141,87 +200,171 @@ static ssize_t read_input(struct daemon *daemon) {
   return size;
 }
 
-// Lets a pending signal suspend the daemon, unless SIGCONT has come since and canceled it.
-static void suspend(const struct signals *suspends) {
-  sigprocmask(SIG_UNBLOCK, &suspends->set, NULL);
-  sigprocmask(SIG_BLOCK, &suspends->set, NULL);
-}
-
-// Runs until a signal or the end of the input. Returns false, with errno set, if it can't go on.
-static bool run(struct daemon *daemon) {
-  enum { ENDS, SUSPENDS, INPUT, TIMER };
-  struct pollfd waits[] = {
-      [ENDS] = {daemon->ends.file, POLLIN, 0},
-      [SUSPENDS] = {daemon->suspends.file, POLLIN, 0},
-      [INPUT] = {STDIN_FILENO, POLLIN, 0},
-      [TIMER] = {daemon->timer, POLLIN, 0},
-  };
-  for (;;) {
-    if (poll(waits, COUNT(waits), -1) < 0) return false;
-    if (waits[ENDS].revents) return true;
-
-    if (waits[SUSPENDS].revents) {
-      release_all(daemon);
-      suspend(&daemon->suspends);
-    } else if (waits[INPUT].revents) {
-      // Input comes before the timer, since it may have a release from before the deadline.
-      ssize_t size = read_input(daemon);
-      if (size <= 0) return size == 0;
-    } else {
-      daemon->now = daemon->deadline.value;
-      act_on(daemon, taphold_Resolver_advance(&daemon->resolver, daemon->now));
-    }
-  }
-}
-
 static bool is_ignored(int number) {
   struct sigaction action;
   return sigaction(number, NULL, &action) == 0 && action.sa_handler == SIG_IGN;
 }
 
-enum effect { ENDS_IT, SUSPENDS_IT, LEFT_ALONE };
+enum effect { LEFT_ALONE = 0, ENDS_IT = 1, SUSPENDS_IT = 2, CONTINUES_IT = 4 };
 
 static enum effect effect_of(int number) {
   if (is_ignored(number)) return LEFT_ALONE;  // It would be delivered if it were blocked.
 
   switch (number) {
-    case SIGCHLD: case SIGCONT: case SIGURG: case SIGWINCH:
+    case SIGCHLD: case SIGURG: case SIGWINCH:
       return LEFT_ALONE;  // These are harmless.
     case SIGABRT: case SIGBUS: case SIGFPE: case SIGILL: case SIGSEGV: case SIGSYS: case SIGTRAP:
       return LEFT_ALONE;  // These mean a crash.
     case SIGSTOP: case SIGTSTP: case SIGTTIN: case SIGTTOU:
       return SUSPENDS_IT;
+    case SIGCONT:
+      return CONTINUES_IT;  // It stays pending until the next signal to suspend cancels it.
     default:
       return ENDS_IT;
   }
 }
 
-static struct signals catch_signals(enum effect effect) {
-  struct signals signals;
-  sigemptyset(&signals.set);
+static sigset_t signals_with(int effects) {
+  sigset_t signals;
+  sigemptyset(&signals);
   for (int number = 1; number <= SIGRTMAX; number++) {
-    if (effect_of(number) == effect) sigaddset(&signals.set, number);
+    if (effect_of(number) & effects) sigaddset(&signals, number);
   }
-  sigprocmask(SIG_BLOCK, &signals.set, NULL);
-
-  signals.file = signalfd(-1, &signals.set, 0);
-  if (signals.file < 0) err(1, "signalfd");
   return signals;
+}
+
+// Blocks these signals, and returns a file that's readable while one is pending. It's never read,
+// so the signal stays pending.
+static int catch_signals(int effects) {
+  sigset_t signals = signals_with(effects);
+  sigprocmask(SIG_BLOCK, &signals, NULL);
+
+  int file = signalfd(-1, &signals, 0);
+  if (file < 0) err(1, "signalfd");
+  return file;
+}
+
+static bool is_pending(int effects) {
+  sigset_t pending;
+  sigpending(&pending);
+  for (int number = 1; number <= SIGRTMAX; number++) {
+    if (sigismember(&pending, number) == 1 && (effect_of(number) & effects)) return true;
+  }
+  return false;
+}
+
+// Waits until any of these is ready, and returns the index of the first that is.
+static size_t first_ready(struct daemon *daemon, struct pollfd *waits, size_t count) {
+  while (poll(waits, count, -1) < 0) {
+    if (errno != EINTR) {
+      warn("poll");
+      release_all(daemon);
+      send_events(daemon);
+      exit(1);
+    }
+    set_ticker(&daemon->ticker, false);  // Stopping it after each write would slow a backlog.
+  }
+
+  size_t first = 0;
+  while (!waits[first].revents) first++;
+  return first;
+}
+
+// Releases every key, and returns whether the output took all that it's owed within a second. It
+// gives up sooner if the file `unless` becomes readable.
+static bool wind_down(struct daemon *daemon, int unless) {
+  set_timer(daemon->grace_timer, SECOND);
+  release_all(daemon);
+
+  enum { UNLESS, GRACE, ROOM };
+  struct pollfd waits[] = {
+      [UNLESS] = {unless, POLLIN, 0},
+      [GRACE] = {daemon->grace_timer, POLLIN, 0},
+      [ROOM] = {STDOUT_FILENO, POLLOUT, 0},
+  };
+  while (!send_events(daemon)) {
+    size_t ready = first_ready(daemon, waits, COUNT(waits));
+    if (ready == UNLESS) return false;
+    if (ready == GRACE) return send_events(daemon);  // A socket can have room before it says so.
+  }
+  return true;
+}
+
+// Winds down and is suspended, unless it's told to end or to continue first.
+static void suspend(struct daemon *daemon) {
+  sigset_t suspends = signals_with(SUSPENDS_IT);
+  wind_down(daemon, daemon->ends_or_continues);
+  if (is_pending(ENDS_IT | CONTINUES_IT)) return;
+
+  // The pending signal acts here. SIGCONT cancels it, so even one that has only just come counts.
+  sigprocmask(SIG_UNBLOCK, &suspends, NULL);
+  sigprocmask(SIG_BLOCK, &suspends, NULL);
+}
+
+// Standard error may be stalled too, and mustn't hold the daemon up.
+static void complain(struct daemon *daemon, const char *problem, const char *detail) {
+  set_ticker(&daemon->ticker, true);
+  warnx("%s: %s", problem, detail);
+}
+
+// Runs until a signal ends it, or the input has ended and all is sent. Returns the exit code.
+static int run(struct daemon *daemon) {
+  bool has_input = true;
+  int code = 0;
+  for (;;) {
+    bool is_stalled = !send_events(daemon);
+    if (!is_stalled && !has_input) return code;
+
+    // Input comes before the timer, since it may have a release from before the deadline.
+    enum { SIGNAL, ROOM, INPUT, TIMER };
+    struct pollfd waits[] = {
+        [SIGNAL] = {daemon->ends_or_suspends, POLLIN, 0},
+        [ROOM] = {is_stalled ? STDOUT_FILENO : NO_FILE, POLLOUT, 0},
+        [INPUT] = {is_stalled ? NO_FILE : STDIN_FILENO, POLLIN, 0},
+        [TIMER] = {is_stalled ? NO_FILE : daemon->timer, POLLIN, 0},
+    };
+    switch (first_ready(daemon, waits, COUNT(waits))) {
+      case SIGNAL:
+        if (is_pending(ENDS_IT)) {
+          if (wind_down(daemon, NO_FILE)) return code;
+          complain(daemon, "the output is still full", "keys may be left down");
+          return 1;
+        }
+        suspend(daemon);
+        break;
+      case ROOM:
+        break;
+      case INPUT: {
+        ssize_t size = read_input(daemon);
+        if (size > 0 || (size < 0 && errno == EINTR)) break;
+        if (size < 0) {
+          complain(daemon, "can't read the input", strerror(errno));
+          code = 1;
+        }
+        release_all(daemon);
+        has_input = false;
+        break;
+      }
+      case TIMER:
+        daemon->now = daemon->deadline.value;
+        act_on(daemon, taphold_Resolver_advance(&daemon->resolver, daemon->now));
+        break;
+    }
+  }
 }
 
 int main(void) {
   struct daemon daemon = {
       .resolver = new_resolver(),
-      .timer = timerfd_create(CLOCK_MONOTONIC, 0),
-      .ends = catch_signals(ENDS_IT),
-      .suspends = catch_signals(SUSPENDS_IT),
+      .timer = new_timer(),
+      .grace_timer = new_timer(),
+      .ends_or_suspends = catch_signals(ENDS_IT | SUSPENDS_IT),
+      .ends_or_continues = catch_signals(ENDS_IT | CONTINUES_IT),
+      .ticker = new_ticker(),
   };
-  if (daemon.timer < 0) err(1, "timerfd_create");
 
-  bool ok = run(&daemon);
-  if (!ok) warn("can't read the input");
-
-  release_all(&daemon);
+  int code = run(&daemon);
+  free(daemon.outbox.events);
   taphold_drop_Resolver(&daemon.resolver);
-  return ok ? 0 : 1;
+  return code;
 }
