@@ -89,7 +89,6 @@ static bool is_the_c_librarys_own(int number) { return number > SIGSYS && number
 
 static void test_no_signal_leaves_a_key_down(const char *program) {
   for (int number = 1; number <= SIGRTMAX; number++) {
-    if (is_the_c_librarys_own(number)) continue;
     switch (number) {
       case SIGKILL: case SIGABRT: case SIGBUS: case SIGFPE: case SIGILL: case SIGSEGV:
       case SIGSYS: case SIGTRAP:
@@ -98,7 +97,7 @@ static void test_no_signal_leaves_a_key_down(const char *program) {
 
     struct child child = start_with_shift_down(program);
     assert(kill(child.pid, number) == 0);
-    switch (number) {
+    switch (is_the_c_librarys_own(number) ? SIGCHLD : number) {  // Those have to be as harmless.
       case SIGTSTP: case SIGTTIN: case SIGTTOU:
         // Each time, no key may be down while it's suspended, and then Shift can be pressed anew.
         for (int round = 1; round <= 3; round++) {
