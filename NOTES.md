@@ -100,5 +100,6 @@
 - The daemon gives up a message that standard error has no room for.
 - The daemon's input isn't meant to be its terminal. Reading that in the background is a failed read.
 - A signal that was ignored when the daemon started does nothing, and doesn't release its keys.
+  Nor do the signals that the C library keeps for itself, which are 32 and 33.
 - The daemon passes on an event that isn't a key, such as a wheel's, after the decisions that were
   due by its time. It doesn't wait for a key that's still ambiguous.

@@ -8,6 +8,7 @@
 #include <stdlib.h>
 #include <string.h>
 #include <sys/signalfd.h>
+#include <sys/syscall.h>
 #include <sys/timerfd.h>
 #include <time.h>
 #include <unistd.h>
@@ -244,6 +245,14 @@ static int catch_signals(int effects) {
   return file;
 }
 
+// The C library keeps the signals from 32 up to SIGRTMIN for its threads, and its own functions
+// won't catch or block them. There are no threads here, so one would end the daemon with keys down.
+static void block_reserved_signals(void) {
+  uint64_t reserved = 0;
+  for (int number = 32; number < SIGRTMIN; number++) reserved |= (uint64_t)1 << (number - 1);
+  syscall(SYS_rt_sigprocmask, SIG_BLOCK, &reserved, NULL, sizeof reserved);
+}
+
 static bool is_pending(int effects) {
   sigset_t pending;
   sigpending(&pending);
@@ -362,6 +371,7 @@ int main(void) {
       .ends_or_continues = catch_signals(ENDS_IT | CONTINUES_IT),
       .ticker = new_ticker(),
   };
+  block_reserved_signals();
 
   int code = run(&daemon);
   free(daemon.outbox.events);
