@@ -74,8 +74,8 @@
   that may start a chord is held back until that's ruled out.
 - `release_all` first makes the decisions that were due. Then it releases every modifier but Shift,
   and types whatever is still held back, in the layers that it was pressed under. A key that it lets
-  go is only held if it has been down for the tap time. A letter that loses its modifier so counts
-  as text, and the next key that's held back may be in its run.
+  go is only held if it has been down for the tap time. A letter that's typed without its Control
+  counts as text, so the next key that's held back may be in its run.
 - A binding whose effect is layer 0 does nothing, which disables its key.
 - A keymap is refused if the tap time or the chord time isn't positive, the typing time or the repeat
   time is negative, a binding has no keys or has one twice, two bindings have the same layer, keys

@@ -208,7 +208,7 @@ sessions:
 The proofs say when a binding may take effect, and not that it must. These are only tested:
 
 - A hold or a chord is recognized, and on time.
-- A modifier or a layer covers all the keys that are pressed under it, apart from the rule for a loss.
+- A modifier or a layer covers all the keys that are pressed under it, except after a loss.
 - A virtual key stays down as long as its real one, and a combination ends early only where it has
   to. Its key comes up before its modifier.
 - A chord's keys went down within the chord time and stayed together long enough, and it ends when

@@ -1,5 +1,8 @@
 # Reviews
 
+Both bugs below have been fixed since, and so have the second look's questions 1 and 5. The owner
+has kept the rest as built. NOTES.md has today's rules.
+
 ## 2027-01-08, after combinations
 One small bug in the daemon, and none found in the library. Below, `+u@250` is U going down at
 250 ms, with the daemon's keymap and timing.

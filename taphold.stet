@@ -626,7 +626,6 @@ fn Resolver.end_finished(edit self, is_letting_go: Bool) {
   claim @keyboard.sent == old @keyboard.sent
   claim if is_letting_go and @real_down.is_empty() { @holds_only_shift() }
   claim @keyboard.has_only_released(old @keyboard)
-
   claim every active in @active { not active.is_finished(@waiting) }
 
   while @active.find_last_where(
@@ -644,9 +643,7 @@ fn Resolver.end_rolled(edit self, next: Effect) {
 
   claim history.are_lent(@keymap, @inputs, @waiting[0].press.order, next, @keyboard.down)
   claim if (old self).holds_only_shift() { @holds_only_shift() }
-  claim @keyboard.has_only_released(old @keyboard)
-
-  claim @keyboard.sent == old @keyboard.sent
+  claim @keyboard.sent == old @keyboard.sent and @keyboard.has_only_released(old @keyboard)
 
   time = @waiting[0].press.time
   while @active.find_last_where(active => @would_spill(active, next, time)) is some(at) {

@@ -44,6 +44,7 @@ pub type VirtualKeyboard {
 pub spec fn VirtualKeyboard.events(self) -> [KeyEvent] { @sent + @outbox }
 pub spec fn VirtualKeyboard.typed(self) -> [KeyCode] { letters(@events()) }
 
+// Whether every event since `before` is a release.
 pub spec fn VirtualKeyboard.has_only_released(self, before: VirtualKeyboard) -> Bool {
   before.events().is_prefix_of(@events())
     and every at in before.events().size..@events().size { @events()[at].motion == :release }
