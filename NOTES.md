@@ -1,10 +1,5 @@
 # Notes
 
-## Open questions
-1. **Should a modifier that's itself held back at `release_all` be sent at all?** It can't go on the
-   keys after it, but the ticket has every key typed, so it's tapped by itself. That keeps a Caps
-   Lock, though some desktops open a menu on a lone Alt or Meta.
-
 ## Rules that must always hold
 1. **No stuck keys.** Every press that's sent gets its one release, even if the layout changes while
    the key is down. When my hands are off the keyboard, nothing is down.
@@ -76,6 +71,7 @@
   and types whatever is still held back, in the layers that it was pressed under. A key that it lets
   go is only held if it has been down for the tap time. A letter that's typed without its Control
   counts as text, so the next key that's held back may be in its run.
+- A modifier that's itself held back at a loss is tapped by itself.
 - A binding whose effect is layer 0 does nothing, which disables its key.
 - A keymap is refused if the tap time or the chord time isn't positive, the typing time or the repeat
   time is negative, a binding has no keys or has one twice, two bindings have the same layer, keys
