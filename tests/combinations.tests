@@ -32,6 +32,13 @@ test "a parenthesis starts a run, and undo doesn't" {
     == "@250 +ctrl +z @290 -z -ctrl @540 +ctrl @700 -ctrl"
 }
 
+test "a parenthesis needs a pause after a word" {
+  too_soon = "+a @60 -a @100 +space @400 +u @450 -u @500 -space"
+  expect play_daemon(too_soon) == too_soon
+  expect play_daemon("+a @60 -a @150 +space @400 +u @450 -u @500 -space")
+    == "+a @60 -a @400 +shift +9 @450 -9 -shift"
+}
+
 test "a combination outlasts its layer, but its modifier stays off the letter that's rolled next" {
   expect play_daemon("+space @250 +u @270 -space @300 +a @320 -u @380 -a")
     == "@250 +shift +9 @300 -9 -shift +a @380 -a"
@@ -66,6 +73,11 @@ test "a combination's modifier is shared, whichever holder comes or goes first" 
 
 test "a combination's key is struck again if it's already down" {
   expect play_daemon("+9 @20 +u @50 -9 @90 -u", plain) == "+9 @20 +shift -9 +9 @90 -9 -shift"
+}
+
+test "a combination's key stays down if another key holds it too" {
+  expect play_daemon("+9 @200 +space @450 +u @500 -u @600 -9 @700 -space")
+    == "+9 @450 +shift -9 +9 @500 -shift @600 -9"
 }
 
 test "a combination comes up at once, even while a later key is ambiguous" {
@@ -118,6 +130,12 @@ test "a combination that was deliberately held stays down, and its modifier acts
   expect play_daemon("+u @199 +a @300 -u", plain) == "+shift +9 @199 -9 -shift +a"
   expect play_daemon("+u @200 +a @300 -u", plain) == "+shift +9 @200 +a @300 -9 -shift"
   expect play_daemon("+c @50 +a @300 -c", [copy_if_held]) == "@200 +ctrl +c +a @300 -c -ctrl"
+}
+
+test "a held combination's modifier only acts on the keys that are sent before it comes up" {
+  expect play_daemon("+c @50 +w @80 -w @120 -c", [copy_if_held]) == "@120 +ctrl +c -c -ctrl +w -w"
+  expect play_daemon("+c @50 +w @80 -w @220 -c", [copy_if_held])
+    == "@200 +ctrl +c +w -w @220 -c -ctrl"
 }
 
 test "a combination that has ended early isn't released again" {

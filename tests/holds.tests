@@ -1,5 +1,5 @@
 import taphold { Binding, Output, Resolver }
-import ./typist { code, play, slow_chords, timing }
+import ./typist { code, play, play_daemon, slow_chords, timing }
 
 const keymap: List<Binding> = [
   Binding { keys: [code("f")], trigger: :held, effect: :key(code("ctrl")) },
@@ -30,6 +30,13 @@ test "a hold doesn't wait for a chord time that's longer" {
 test "a quick hold around a whole stroke is a modifier" {
   expect play(keymap, "+f @40 +c @90 -c @120 -f") == "@120 +ctrl +c -c -ctrl"
   expect play(keymap, "+f +d +c -c -d -f") == "+ctrl +shift +c -c -shift -ctrl"
+}
+
+test "a quick shortcut on two holds needs them to come up in the opposite order" {
+  expect play_daemon("+f @20 +d @120 +t @150 -t @180 -f @190 -d")
+    == "@180 +f -f @190 +shift +t -t -shift"
+  expect play_daemon("+f @20 +d @120 +t @150 -t @180 -d @190 -f")
+    == "@190 +ctrl +shift +t -t -shift -ctrl"
 }
 
 test "a roll is two letters" {

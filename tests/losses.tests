@@ -31,6 +31,12 @@ test "every modifier but Shift comes off, whichever side it's on" {
     == "+rshift +{name} @300 -{name} +f -f -rshift"
 }
 
+test "Meta and the right Alt come off newest first, and a Meta that was held back is tapped" {
+  expect play_daemon("+meta @10 +ralt @250 +f @300 unplug")
+    == "+meta @10 +ralt @300 -ralt -meta +f -f"
+  expect play_daemon("+f @50 +meta @80 unplug") == "@80 +f -f +meta -meta"
+}
+
 test "a chord's modifier comes off, and so does a held combination's" {
   expect play_daemon("+s +d @250 +f @300 unplug") == "@200 +alt @300 -alt +f -f"
 

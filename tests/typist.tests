@@ -65,11 +65,13 @@ const codes: Map<Text, KeyCode> = Map.of_pairs([
   ("space", 57),
   ("caps", 58),
   ("rctrl", 97),
+  ("ralt", 100),
   ("home", 102),
   ("up", 103),
   ("left", 105),
   ("right", 106),
   ("down", 108),
+  ("meta", 125),
 ])
 
 pub fn code(name: Str) -> KeyCode { codes.get(name) else panic("no key has that name") }

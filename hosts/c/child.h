@@ -54,11 +54,16 @@ static inline struct child start(const char *program) {
   return start_with(program, (struct setup){0});
 }
 
-// Writes a byte at a time, so that the daemon has to put each event together.
-static inline void put(struct child child, int ms, int type, int code, int value) {
+static inline struct input_event event_at(int ms, int type, int code, int value) {
   struct input_event event = {.type = type, .code = code, .value = value};
   event.input_event_sec = 1800000000 + ms / 1000;
   event.input_event_usec = ms % 1000 * 1000;
+  return event;
+}
+
+// Writes a byte at a time, so that the daemon has to put each event together.
+static inline void put(struct child child, int ms, int type, int code, int value) {
+  struct input_event event = event_at(ms, type, code, value);
   for (size_t i = 0; i < sizeof event; i++) assert(write(child.input, (char *)&event + i, 1) == 1);
 }
 

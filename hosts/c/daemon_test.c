@@ -2,6 +2,7 @@
 #include "child.h"
 
 #include <limits.h>
+#include <sys/mman.h>
 
 // Pauses the daemon, so that a slow machine can't make its timer fire between the events.
 static void begin_backlog(struct child child) {
@@ -42,6 +43,23 @@ static void test_a_wheel_in_a_backlog_gets_its_modifier(struct child child) {
   expect_event(child, EV_KEY, KEY_LEFTCTRL, DOWN);
   expect_event(child, EV_REL, REL_WHEEL, 1);
   expect_event(child, EV_KEY, KEY_LEFTCTRL, UP);
+  expect_exit(child, 0);
+}
+
+static void test_the_mouse_overtakes_a_key_that_is_held_back(struct child child) {
+  begin_backlog(child);
+  put(child, 0, EV_KEY, KEY_F, DOWN);
+  put(child, 50, EV_KEY, BTN_LEFT, DOWN);
+  put(child, 100, EV_REL, REL_X, 5);
+  put(child, 150, EV_KEY, BTN_LEFT, UP);
+  put(child, 400, EV_KEY, KEY_F, UP);
+  end_backlog(child);
+
+  expect_event(child, EV_REL, REL_X, 5);
+  expect_key(child, KEY_LEFTCTRL, DOWN);
+  expect_key(child, BTN_LEFT, DOWN);
+  expect_key(child, BTN_LEFT, UP);
+  expect_key(child, KEY_LEFTCTRL, UP);
   expect_exit(child, 0);
 }
 
@@ -206,6 +224,38 @@ static void test_lost_input_releases_keys(struct child child) {
   expect_exit(child, 0);
 }
 
+static void test_a_modifier_stays_off_after_a_loss(struct child child) {
+  begin_backlog(child);
+  put(child, 0, EV_KEY, KEY_LEFTCTRL, DOWN);
+  put(child, 300, EV_SYN, SYN_DROPPED, 0);
+  put(child, 350, EV_KEY, KEY_LEFTCTRL, REPEAT);
+  put(child, 400, EV_KEY, KEY_C, DOWN);
+  put(child, 450, EV_KEY, KEY_C, UP);
+  put(child, 500, EV_KEY, KEY_LEFTCTRL, UP);
+  end_backlog(child);
+
+  expect_key(child, KEY_LEFTCTRL, DOWN);
+  expect_key(child, KEY_LEFTCTRL, UP);
+  expect_key(child, KEY_C, DOWN);
+  expect_key(child, KEY_C, UP);
+  expect_exit(child, 0);
+}
+
+static void test_half_an_event_at_the_end_is_dropped_quietly(const char *program) {
+  int errors = memfd_create("errors", 0);
+  struct child child = start_with(program, (struct setup){.errors = errors});
+  begin_backlog(child);
+  put(child, 0, EV_KEY, KEY_LEFTSHIFT, DOWN);
+  struct input_event event = event_at(10, EV_KEY, KEY_A, DOWN);
+  assert(write(child.input, &event, sizeof event / 2) == sizeof event / 2);
+  end_backlog(child);
+
+  expect_key(child, KEY_LEFTSHIFT, DOWN);
+  expect_key(child, KEY_LEFTSHIFT, UP);
+  expect_exit(child, 0);
+  assert(lseek(errors, 0, SEEK_END) == 0);
+}
+
 static void test_a_roll_whose_releases_are_lost_is_typed(struct child child) {
   begin_backlog(child);
   put(child, 0, EV_KEY, KEY_F, DOWN);
@@ -327,6 +377,7 @@ int main(int argc, char **argv) {
   signal(SIGPIPE, SIG_IGN);  // Writing to a daemon that has gone then fails an assertion.
   test_a_backlog_is_judged_by_its_own_times(start(argv[1]));
   test_a_wheel_in_a_backlog_gets_its_modifier(start(argv[1]));
+  test_the_mouse_overtakes_a_key_that_is_held_back(start(argv[1]));
   test_other_events_follow_just_the_decisions_that_were_due(argv[1]);
   test_a_signal_releases_keys(start(argv[1]), SIGHUP);
   test_a_signal_releases_keys(start(argv[1]), SIGINT);
@@ -343,6 +394,8 @@ int main(int argc, char **argv) {
   test_an_impossible_time_releases_keys(argv[1], 0, (1L << 59) + 1);
   test_an_impossible_time_releases_keys(argv[1], 0, -(1L << 59) - 1);
   test_lost_input_releases_keys(start(argv[1]));
+  test_a_modifier_stays_off_after_a_loss(start(argv[1]));
+  test_half_an_event_at_the_end_is_dropped_quietly(argv[1]);
   test_typing_is_kept_wherever_input_is_lost(argv[1]);
   test_a_roll_whose_releases_are_lost_is_typed(start(argv[1]));
   test_only_shift_and_escape_work_while_typing(argv[1]);
