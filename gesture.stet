@@ -13,8 +13,8 @@ pub data Stroke {
   press: Stamp,
   release: Stamp? = none,
 
-  // Whether the release was made by `release_all`, and not by the typist.
-  is_cut_short: Bool = false,
+  // Whether the release was made by a loss, and not by the typist.
+  is_lost: Bool = false,
 }
 
 // `bound` has an index into the keymap's bindings. That binding takes a stroke for each of its
@@ -40,7 +40,7 @@ pub spec fn is_deliberate(strokes: [Stroke], tap_time: Duration, now: Moment) ->
   first = strokes.first() else return false
   if first.release is some(up) {
     up.time - first.press.time >= tap_time
-      or (not first.is_cut_short
+      or (not first.is_lost
         and (any inner in strokes[1..] { inner.press.order < up.order })
         and every inner in strokes[1..] {
           inner.press.order > up.order or (inner.release is some(end) and end.order < up.order)
@@ -237,11 +237,11 @@ fn judge_chord(chord: Binding, timing: Timing, strokes: [Stroke], now: Moment) -
 }
 
 // Whether other keys were pressed during a stroke, and all came up before it did. If any is still
-// down then, the typist is rolling from one letter to the next. A stroke that was cut short might
+// down then, the typist is rolling from one letter to the next. A stroke that a loss ended might
 // have gone on to do that.
 fn wraps(stroke: Stroke, later: [Stroke]) -> Bool {
   end = stroke.release else return false
-  not stroke.is_cut_short
+  not stroke.is_lost
     and later.any(other => other.press.order < end.order)
     and later.all(other => other.press.order > end.order or other.is_up_before(end))
 }

@@ -6,8 +6,9 @@ import ./keys { KeyCode, KeyEvent, is_modifier, is_shift, is_text }
 import ./typing
 import ./virtual_keyboard { VirtualKeyboard, is_down_after, is_part_of }
 
-// `tick` only says what time it is. A press of a key that's already down counts as one.
-pub type Action = tick | press(KeyCode) | release(KeyCode) | release_all
+// `tick` only says what time it is. A press of a key that's already down counts as one. `loss` is
+// a call of `release_all`.
+pub type Action = tick | press(KeyCode) | release(KeyCode) | loss
 pub data Input { action: Action, time: Moment }
 
 // A call that brings a key event looks at the time both before and after it.
@@ -15,9 +16,7 @@ pub spec fn between_ticks(action: Action, time: Moment) -> [Input] {
   [Input { action: :tick, time }, Input { action, time }, Input { action: :tick, time }]
 }
 
-pub spec fn Action.lifts(self, key: KeyCode) -> Bool {
-  self == :release(key) or self == :release_all
-}
+pub spec fn Action.lifts(self, key: KeyCode) -> Bool { self == :release(key) or self == :loss }
 
 // Whether `key` doesn't come up at input `from`, or at any later one that's before `to`.
 pub spec fn stays_down(inputs: [Input], key: KeyCode, from: Int, to: Int) -> Bool {
@@ -34,11 +33,10 @@ pub spec fn is_recorded(inputs: [Input], stroke: Stroke) -> Bool {
     and inputs[stroke.press.order].action == :press(stroke.key)
     and if stroke.release is some(up) {
       is_stamped(inputs, up)
-        and inputs[up.order].action
-          == if stroke.is_cut_short { :release_all } else { :release(stroke.key) }
+        and inputs[up.order].action == if stroke.is_lost { :loss } else { :release(stroke.key) }
         and stays_down(inputs, stroke.key, stroke.press.order, up.order)
     } else {
-      not stroke.is_cut_short and stays_down(inputs, stroke.key, stroke.press.order, inputs.size)
+      not stroke.is_lost and stays_down(inputs, stroke.key, stroke.press.order, inputs.size)
     }
 }
 
@@ -66,7 +64,7 @@ spec fn has_whole_strokes(inputs: [Input], from: Int, to: Int) -> Bool {
 
 // Whether the input at `press` began a deliberate hold. Its key was still down when the caller said
 // that the tap time had passed, or the typist let it go after every key that was pressed under it.
-// `release_all` doesn't count as that, since it says nothing about the order that they meant.
+// A loss doesn't count as that, since it says nothing about the order that they meant.
 pub spec fn is_held(inputs: [Input], press: Int, tap_time: Duration) -> Bool {
   0 <= press < inputs.size
     and inputs[press].action is :press(key)
@@ -254,9 +252,9 @@ pub spec fn is_text_after(events: [KeyEvent], effect: Effect) -> Bool {
   }
 }
 
-// Whether no `release_all` comes between these two inputs.
+// Whether no loss comes between these two inputs.
 pub spec fn is_unbroken(inputs: [Input], from: Int, to: Int) -> Bool {
-  0 <= from < to <= inputs.size and every at in from..to { inputs[at].action != :release_all }
+  0 <= from < to <= inputs.size and every at in from..to { inputs[at].action != :loss }
 }
 
 // Whether the press at `press` is in a run, given that the one just before it, at `text`, typed

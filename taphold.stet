@@ -64,7 +64,7 @@ pub type Resolver {
   active: List<Active> = [],
   keyboard: VirtualKeyboard = VirtualKeyboard.new(),
 
-  // The press just before the next one to be decided, unless `release_all` came between them.
+  // The press just before the next one to be decided, unless a loss came between them.
   previous: Previous? = none,
 
   // All that has ever been active, oldest first.
@@ -121,7 +121,7 @@ pub type Resolver {
   // So each press that goes out has only the modifiers that real keys were holding for it.
   claim is_explained(@keymap, @inputs, @keyboard.events(), @causes)
   claim every cause in @causes { cause < @first_undecided() }
-  // **Letters stay letters.** Text is remembered until the next press is decided, or `release_all`.
+  // **Letters stay letters.** Text is remembered until the next press is decided, or until a loss.
   claim every decision in @decided {
     decision.press < @inputs.size
       and if decision.text_press is some(text) {
@@ -352,10 +352,10 @@ export fn Resolver.advance(edit self, now: Moment) -> Output {
   Output { events: @keyboard.take_events(), deadline }
 }
 
-// Lets go of every real key at once. Call this before you exit, and when a keyboard is unplugged
-// or has dropped events. The keys count as down until `now`, so after a loss, pass the last time
-// that you knew them to be. A key that's still held back then is typed with no modifier but Shift,
-// or its own as a combination. The resolver can be used afterward, as if nothing had been typed.
+// Reports a loss, which releases every real key at once. Call this before you exit, and when a
+// keyboard has gone or has dropped events. The keys count as down until `now`, so pass the last
+// time that you knew them to be. A key that's still held back then is typed with no modifier but
+// Shift, or its own as a combination. Afterward the resolver is as if nothing had been typed.
 export fn Resolver.release_all(edit self, now: Moment) -> Output {
   // **No stuck keys.**
   claim @keyboard.sent == old @keyboard.sent + result.events and @has_no_stuck_keys()
@@ -368,7 +368,7 @@ export fn Resolver.release_all(edit self, now: Moment) -> Output {
   claim identical(@keymap, old @keymap)
 
   // **Rolls are typing.**
-  claim @inputs == old @inputs + between_ticks(:release_all, now)
+  claim @inputs == old @inputs + between_ticks(:loss, now)
   claim @has_only_meant_modifiers() and @follows(old self)
 
   // **No endless wait.**
@@ -378,12 +378,12 @@ export fn Resolver.release_all(edit self, now: Moment) -> Output {
   claim @has_kept_letters()
 
   _ = @settle(now)  // The caller may have missed a deadline.
-  @let_go(now)
+  @settle_loss(now)
   Output { events: @keyboard.take_events(), deadline: none }
 }
 
 // Takes every real key to be up, and types those that were still held back.
-fn Resolver.let_go(edit self, now: Moment) {
+fn Resolver.settle_loss(edit self, now: Moment) {
   // **A loss makes no shortcut.**
   claim @has_no_stray_shortcuts((old @keyboard).events().size)
 
@@ -391,11 +391,11 @@ fn Resolver.let_go(edit self, now: Moment) {
   claim @real_down.is_empty() and @waiting.is_empty() and @active.is_empty()
   claim @presses() == old @presses() and @keyboard.sent == old @keyboard.sent
   claim @inputs
-    == old @inputs + [Input { action: :release_all, time: now }, Input { action: :tick, time: now }]
+    == old @inputs + [Input { action: :loss, time: now }, Input { action: :tick, time: now }]
   claim @follows(old self)
 
-  @record_release_all(now)
-  _ = @settle(now, is_letting_go: true)
+  @record_loss(now)
+  _ = @settle(now, is_loss: true)
 
   // This comes last, since deciding the keys that were held back uses and sets it.
   @previous = none
@@ -437,14 +437,14 @@ fn Resolver.record_release(edit self, key: KeyCode, time: Moment) {
   @input_count += 1
 }
 
-fn Resolver.record_release_all(edit self, time: Moment) {
-  claim @real_down.is_empty() and @inputs == old @inputs + [Input { action: :release_all, time }]
+fn Resolver.record_loss(edit self, time: Moment) {
+  claim @real_down.is_empty() and @inputs == old @inputs + [Input { action: :loss, time }]
 
   stamp = Stamp { order: @input_count, time }
   for edit stroke in @waiting {
     if stroke.release is none {
       stroke.release = stamp
-      stroke.is_cut_short = true
+      stroke.is_lost = true
     }
   }
 
@@ -453,16 +453,16 @@ fn Resolver.record_release_all(edit self, time: Moment) {
   }
 
   @real_down.clear()
-  @inputs = proof_only(@inputs + [Input { action: :release_all, time }])
+  @inputs = proof_only(@inputs + [Input { action: :loss, time }])
   @input_count += 1
 }
 
 // Acts on the waiting strokes until one is ambiguous, and returns when to look at that one again.
-// `is_letting_go` says that every key has just been released at once.
-fn Resolver.settle(edit self, now: Moment, is_letting_go: Bool = false) -> Moment? {
-  proved require if is_letting_go { @real_down.is_empty() }
+// `is_loss` says that every key has just been released at once.
+fn Resolver.settle(edit self, now: Moment, is_loss: Bool = false) -> Moment? {
+  proved require if is_loss { @real_down.is_empty() }
 
-  claim if is_letting_go { @has_no_stray_shortcuts((old @keyboard).events().size) }
+  claim if is_loss { @has_no_stray_shortcuts((old @keyboard).events().size) }
   claim terminates
   claim identical(@real_down, old @real_down) and @keyboard.sent == old @keyboard.sent
   claim if @real_down.is_empty() { @waiting.is_empty() and @active.is_empty() }
@@ -478,11 +478,11 @@ fn Resolver.settle(edit self, now: Moment, is_letting_go: Bool = false) -> Momen
   loop {
     decreases @waiting.size
     invariant @follows(old self)
-    invariant if is_letting_go { @has_no_stray_shortcuts(from) }
+    invariant if is_loss { @has_no_stray_shortcuts(from) }
 
     spec unfinished = self
-    @end_finished(is_letting_go)
-    prove if is_letting_go { @has_no_stray_shortcuts(from) } by {
+    @end_finished(is_loss)
+    prove if is_loss { @has_no_stray_shortcuts(from) } by {
       no_stray_shortcut_is_added(unfinished, self, from)
     }
 
@@ -514,7 +514,7 @@ fn Resolver.settle(edit self, now: Moment, is_letting_go: Bool = false) -> Momen
       :wait_until(deadline) => return deadline
     }
 
-    prove if is_letting_go { @has_no_stray_shortcuts(from) } by {
+    prove if is_loss { @has_no_stray_shortcuts(from) } by {
       no_stray_shortcut_is_added(undecided, self, from)
     }
   }
@@ -620,16 +620,16 @@ fn Resolver.start(edit self, count: Size, trigger: Trigger, effect: Effect) {
   }
 }
 
-// The newest ends first, so that a letter comes up before its modifier. When every key is let go at
-// once, nobody knows what the waiting strokes meant, so no modifier but Shift lasts for them.
-fn Resolver.end_finished(edit self, is_letting_go: Bool) {
+// The newest ends first, so that a letter comes up before its modifier. After a loss, nobody
+// knows what the waiting strokes meant, so no modifier but Shift lasts for them.
+fn Resolver.end_finished(edit self, is_loss: Bool) {
   claim @keyboard.sent == old @keyboard.sent
-  claim if is_letting_go and @real_down.is_empty() { @holds_only_shift() }
+  claim if is_loss and @real_down.is_empty() { @holds_only_shift() }
   claim @keyboard.has_only_released(old @keyboard)
   claim every active in @active { not active.is_finished(@waiting) }
 
   while @active.find_last_where(
-    active => active.is_finished(@waiting) or (is_letting_go and active.makes_shortcuts())
+    active => active.is_finished(@waiting) or (is_loss and active.makes_shortcuts())
   ) is some(at) {
     @keyboard.release_effect(@active.remove(at).effect)
   }

@@ -84,8 +84,8 @@ test "a combination comes up at once, even while a later key is ambiguous" {
   expect play_daemon("+z @300 +f @320 -z @340 -f", plain) == "+ctrl +z @320 -z -ctrl @340 +f -f"
 }
 
-test "unplugging releases a combination" {
-  expect play_daemon("+u @50 unplug", plain) == "+shift +9 @50 -9 -shift"
+test "a loss releases a combination" {
+  expect play_daemon("+u @50 lost", plain) == "+shift +9 @50 -9 -shift"
 }
 
 test "a combination is text only if its key is, with no modifier on it but Shift" {

@@ -98,27 +98,27 @@ test "the deadline is the end of the tap time, until the key is decided" {
   expect resolver.advance(Moment.from_ms(1200)).deadline is none
 }
 
-test "unplugging releases every key and layer" {
-  expect play(keymap, "+f +space @300 +j @400 unplug @500 -f +j -j")
+test "a loss releases every key and layer" {
+  expect play(keymap, "+f +space @300 +j @400 lost @500 -f +j -j")
     == "@200 +ctrl @300 +down @400 -down -ctrl @500 +j -j"
 }
 
-test "unplugging types what was waiting, and doesn't make a shortcut of it" {
-  expect play(keymap, "+a +f +c -a @50 unplug @999") == "+a -a @50 +f -f +c -c"
+test "a loss types what was waiting, and doesn't make a shortcut of it" {
+  expect play(keymap, "+a +f +c -a @50 lost @999") == "+a -a @50 +f -f +c -c"
 }
 
-test "unplugging doesn't finish a quick hold around a whole stroke" {
-  expect play(keymap, "+f +c -c @50 unplug") == "@50 +f -f +c -c"
-  expect play(keymap, "+space +j -j @50 unplug") == "@50 +space -space +j -j"
+test "a loss doesn't finish a quick hold around a whole stroke" {
+  expect play(keymap, "+f +c -c @50 lost") == "@50 +f -f +c -c"
+  expect play(keymap, "+space +j -j @50 lost") == "@50 +space -space +j -j"
 }
 
-test "unplugging keeps a quick hold that the typist had finished" {
-  expect play(keymap, "+f +d +c -c -d +a @50 unplug") == "@50 +f -f +shift +c -c -shift +a -a"
+test "a loss keeps a quick hold that the typist had finished" {
+  expect play(keymap, "+f +d +c -c -d +a @50 lost") == "@50 +f -f +shift +c -c -shift +a -a"
 }
 
-test "unplugging after a missed deadline sends what a punctual timer would have" {
-  expect play(keymap, "+a @50 +f @400 unplug") == "+a @250 +ctrl @400 -ctrl -a"
-  expect play(keymap, "oversleep +a @50 +f @400 unplug") == "+a @400 +ctrl -ctrl -a"
+test "a loss after a missed deadline sends what a punctual timer would have" {
+  expect play(keymap, "+a @50 +f @400 lost") == "+a @250 +ctrl @400 -ctrl -a"
+  expect play(keymap, "oversleep +a @50 +f @400 lost") == "+a @400 +ctrl -ctrl -a"
 }
 
 test "a release after a missed deadline sends what a punctual timer would have" {

@@ -1,60 +1,60 @@
-// What becomes of the keys that are still held back when everything is released.
+// What becomes of the keys that are still held back at a loss, when everything is released.
 
 import taphold { Binding }
 import ./typist { code, combination, play_daemon }
 
 test "a key on its way to a second modifier is typed without the first" {
-  expect play_daemon(each("+f @250 +d @300 unplug", "+f @250 +d @280 -f @300 unplug"))
+  expect play_daemon(each("+f @250 +d @300 lost", "+f @250 +d @280 -f @300 lost"))
     == "@200 +ctrl @300 -ctrl +d -d"
 }
 
 test "a real Control comes off every key that's held back" {
-  expect play_daemon("+ctrl @250 +d @270 +w @290 -w @300 unplug") == "+ctrl @300 -ctrl +d -d +w -w"
+  expect play_daemon("+ctrl @250 +d @270 +w @290 -w @300 lost") == "+ctrl @300 -ctrl +d -d +w -w"
 }
 
 test "a hold that was due is still made" {
-  expect play_daemon("+f @250 +d @450 unplug") == "@200 +ctrl @450 +shift -shift -ctrl"
-  expect play_daemon("oversleep +f @100 +w @250 unplug") == "@250 +ctrl +w -w -ctrl"
+  expect play_daemon("+f @250 +d @450 lost") == "@200 +ctrl @450 +shift -shift -ctrl"
+  expect play_daemon("oversleep +f @100 +w @250 lost") == "@250 +ctrl +w -w -ctrl"
 }
 
 test "Shift stays on a key that's held back" {
-  expect play_daemon("+shift @250 +f @300 unplug") == "+shift @300 +f -f -shift"
+  expect play_daemon("+shift @250 +f @300 lost") == "+shift @300 +f -f -shift"
 }
 
 test "a layer still applies, and a combination has its own modifier" {
-  expect play_daemon("+space @250 +f @260 +z @300 unplug") == "@300 +f -f +ctrl +z -z -ctrl"
+  expect play_daemon("+space @250 +f @260 +z @300 lost") == "@300 +f -f +ctrl +z -z -ctrl"
 }
 
 test "every modifier but Shift comes off, whichever side it's on" {
   name = each("ctrl", "rctrl", "alt", "caps")
-  expect play_daemon("+rshift +{name} @250 +f @300 unplug")
+  expect play_daemon("+rshift +{name} @250 +f @300 lost")
     == "+rshift +{name} @300 -{name} +f -f -rshift"
 }
 
 test "Meta and the right Alt come off newest first, and a Meta that was held back is tapped" {
-  expect play_daemon("+meta @10 +ralt @250 +f @300 unplug")
+  expect play_daemon("+meta @10 +ralt @250 +f @300 lost")
     == "+meta @10 +ralt @300 -ralt -meta +f -f"
-  expect play_daemon("+f @50 +meta @80 unplug") == "@80 +f -f +meta -meta"
+  expect play_daemon("+f @50 +meta @80 lost") == "@80 +f -f +meta -meta"
 }
 
 test "a chord's modifier comes off, and so does a held combination's" {
-  expect play_daemon("+s +d @250 +f @300 unplug") == "@200 +alt @300 -alt +f -f"
+  expect play_daemon("+s +d @250 +f @300 lost") == "@200 +alt @300 -alt +f -f"
 
   copy_key = Binding { keys: [code("c")], trigger: :held, effect: combination("ctrl", "c") }
-  expect play_daemon("+c @250 +f @300 unplug", [copy_key]) == "@200 +ctrl +c @300 -c -ctrl +f -f"
+  expect play_daemon("+c @250 +f @300 lost", [copy_key]) == "@200 +ctrl +c @300 -c -ctrl +f -f"
 }
 
 test "a modifier that was itself held back is tapped by itself" {
-  expect play_daemon("+d +ctrl +w @50 unplug") == "@50 +d -d +ctrl -ctrl +w -w"
-  expect play_daemon("+d +tab +f +w -w -f @50 unplug") == "@50 +d -d +tab -tab +ctrl -ctrl +w -w"
+  expect play_daemon("+d +ctrl +w @50 lost") == "@50 +d -d +ctrl -ctrl +w -w"
+  expect play_daemon("+d +tab +f +w -w -f @50 lost") == "@50 +d -d +tab -tab +ctrl -ctrl +w -w"
 }
 
 test "a combination that's held back has no other modifier" {
-  expect play_daemon("+alt +space @250 +f @260 +z @300 unplug")
+  expect play_daemon("+alt +space @250 +f @260 +z @300 lost")
     == "+alt @300 -alt +f -f +ctrl +z -z -ctrl"
 }
 
 test "a letter that loses its Control is text, so it starts a run" {
-  expect play_daemon("+ctrl @250 +d +space +h -h -space @300 unplug")
+  expect play_daemon("+ctrl @250 +d +space +h -h -space @300 lost")
     == "+ctrl @300 -ctrl +d -d +space -space +h -h"
 }

@@ -15,9 +15,9 @@ data Span { key: KeyCode, down: Int, up: Int }
 data Held { effect: Effect, is_hold: Bool, down: Int, up: Int, sent: Int, ended_by: Int? = none }
 
 // Whether it acts on a later press. A combination has to be down still when that one is sent, and
-// Control doesn't act on one that's only sent because the keyboard was unplugged.
+// Control doesn't act on one that's only sent because of a loss.
 fn Held.acts_on(self, later: Held, inputs: [Input]) -> Bool {
-  if @effect == :key(29) and inputs[later.sent - 1].action == :unplug { return false }
+  if @effect == :key(29) and inputs[later.sent - 1].action == :loss { return false }
   if @effect is not :combination(_) { return @up > later.down }
   @up >= later.sent and not @has_ended_by(later.down)
 }
@@ -57,7 +57,7 @@ fn matches(binding: Binding, timing: Timing, spans: [Span], inputs: [Input]) -> 
   inner = spans[1..].filter(span => span.down < up)
   binding.trigger == :pressed
     or together >= timing.tap_time
-    or (inputs[up].action != :unplug and not inner.is_empty() and inner.all(span => span.up < up))
+    or (inputs[up].action != :loss and not inner.is_empty() and inner.all(span => span.up < up))
 }
 
 // Whether a binding could still go either way when the input at `at` comes.
@@ -81,11 +81,11 @@ fn rank(binding: Binding) -> (Int, u8, Bool) {
 
 fn is_plain(binding: Binding) -> Bool { binding.keys.size == 1 and binding.trigger == :pressed }
 
-// Whether the input at `to` is soon enough after the one at `from`, with no unplugging between.
+// Whether the input at `to` is soon enough after the one at `from`, with no loss between.
 fn is_soon(inputs: [Input], from: Int, to: Int, limit: Duration) -> Bool {
   limit != 0s
     and inputs[to].time < inputs[from].time + limit
-    and not inputs[from..to].any(input => input.action == :unplug)
+    and not inputs[from..to].any(input => input.action == :loss)
 }
 
 // Ends the combinations that may be rolled into the next key, unless it has their modifier anyway.

@@ -73,7 +73,7 @@ test "a repeat can start a chord, unless a run passes that over" {
   expect play_daemon("+d -d +d +s @999") == "+d -d +d +s"
 }
 
-test "unplugging ends any chance of a repeat" {
-  expect play_repeats(each("+f -f unplug +f @999", "+f unplug +f @999")) == "+f -f @200 +ctrl"
-  expect play_repeats("+f -f +f unplug -f +f @999") == "+f -f +f -f @200 +ctrl"
+test "a loss ends any chance of a repeat" {
+  expect play_repeats(each("+f -f lost +f @999", "+f lost +f @999")) == "+f -f @200 +ctrl"
+  expect play_repeats("+f -f +f lost -f +f @999") == "+f -f +f -f @200 +ctrl"
 }

@@ -131,13 +131,13 @@ test "a combination's key never goes down without its modifier" (seed: Int) {
 }
 
 // Plays a session, and returns just the presses that `release_all` sent once nothing more was due.
-fn typed_by_unplugging(bindings: [Binding], timing: Timing, inputs: [Input]) -> List<Keypress> {
+fn typed_by_losses(bindings: [Binding], timing: Timing, inputs: [Input]) -> List<Keypress> {
   var resolver = Resolver.new(bindings, timing), events = List<KeyEvent>(), found = List<Keypress>()
   for input in inputs {
     match input.action {
       :press(key) => events.extend(resolver.push(key, :press, input.time).events)
       :release(key) => events.extend(resolver.push(key, :release, input.time).events)
-      :unplug => {
+      :loss => {
         events.extend(resolver.advance(input.time).events)
         due = keypresses_in(events).size
         events.extend(resolver.release_all(input.time).events)
@@ -149,13 +149,13 @@ fn typed_by_unplugging(bindings: [Binding], timing: Timing, inputs: [Input]) -> 
   found
 }
 
-test "a key that's typed by unplugging has no modifier but Shift or its own" (seed: Int) {
+test "a key that's typed by a loss has no modifier but Shift or its own" (seed: Int) {
   var rng = random.new(seed)
   for _ in 0..80 {
     timing = random_timing(edit rng)
     bindings = any_keymap(edit rng)
     inputs = random_session(edit rng, gaps(timing) + [-250ms])
-    for press in typed_by_unplugging(bindings, timing, inputs) {
+    for press in typed_by_losses(bindings, timing, inputs) {
       for modifier in press.modifiers {
         own = Combination { modifier, key: press.key }
         expect modifier == 42 or bindings.any(binding => binding.effect == :combination(own))

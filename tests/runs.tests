@@ -88,14 +88,14 @@ test "an ignored press or release neither ends a run nor extends it" {
   expect play_daemon("+a @100 +a @150 +f @999") == "+a @350 +ctrl"
 }
 
-test "unplugging ends a run, even if it types a key itself, or none is down" {
-  expect play_daemon("+a @50 unplug @100 +f @400 -f") == "+a @50 -a @300 +ctrl @400 -ctrl"
-  expect play_daemon("+j @50 unplug @100 +f @400 -f") == "@50 +j -j @300 +ctrl @400 -ctrl"
-  expect play_daemon("+a -a @50 unplug @100 +f @400 -f") == "+a -a @300 +ctrl @400 -ctrl"
+test "a loss ends a run, even if it types a key itself, or none is down" {
+  expect play_daemon("+a @50 lost @100 +f @400 -f") == "+a @50 -a @300 +ctrl @400 -ctrl"
+  expect play_daemon("+j @50 lost @100 +f @400 -f") == "@50 +j -j @300 +ctrl @400 -ctrl"
+  expect play_daemon("+a -a @50 lost @100 +f @400 -f") == "+a -a @300 +ctrl @400 -ctrl"
 }
 
-test "a key that was pressed before unplugging is still in its run" {
-  expect play_daemon("+j +f +c -c -f +a @50 unplug") == "@50 +j -j +f -f +c -c +a -a"
+test "a key that was pressed before a loss is still in its run" {
+  expect play_daemon("+j +f +c -c -f +a @50 lost") == "@50 +j -j +f -f +c -c +a -a"
 }
 
 // Whether a key that can be held is typed at once, after these have gone down.

@@ -43,10 +43,10 @@ pub fn gaps(timing: Timing) -> List<Duration> {
   (around + [0ms, 0ms, 1us, 1ms, 10ms, 20ms, 2 * timing.chord_time]).sorted()
 }
 
-pub type Action = press(KeyCode) | release(KeyCode) | unplug
+pub type Action = press(KeyCode) | release(KeyCode) | loss
 pub data Input { action: Action, time: Moment }
 
-pub fn Input.lifts(self, key: KeyCode) -> Bool { @action == :release(key) or @action == :unplug }
+pub fn Input.lifts(self, key: KeyCode) -> Bool { @action == :release(key) or @action == :loss }
 
 // Returns the index and the key of each press, leaving out those of a key that was already down.
 pub fn presses_in(inputs: [Input]) -> List<(Int, KeyCode)> {
@@ -102,7 +102,7 @@ pub fn any_keymap(edit rng: random.Rng) -> List<Binding> {
 }
 
 // Presses and releases letters at random, in some sessions with a real Shift, and ends with all of
-// them up. Now and then the keyboard is unplugged, or a key repeats its last motion.
+// them up. Now and then there's a loss, or a key repeats its last motion.
 pub fn random_session(edit rng: random.Rng, steps: [Duration]) -> List<Input> {
   keys = if rng.below(3) == 0 { letters + [real_shift] } else { letters }
   var inputs = List<Input>(), down = Set<KeyCode>(), time = Moment.epoch()
@@ -110,7 +110,7 @@ pub fn random_session(edit rng: random.Rng, steps: [Duration]) -> List<Input> {
     key = pick(edit rng, if inputs.size < 48 { keys } else { down.keys() })
     time += pick(edit rng, steps)
     action: Action = match rng.below(20) {
-      0 => :unplug
+      0 => :loss
       1 => if down.has(key) { :press(key) } else { :release(key) }
       else => if down.has(key) { :release(key) } else { :press(key) }
     }
@@ -169,7 +169,7 @@ pub fn outputs_of(
     output = match input.action {
       :press(key) => resolver.push(key, :press, input.time)
       :release(key) => resolver.push(key, :release, input.time)
-      :unplug => resolver.release_all(input.time)
+      :loss => resolver.release_all(input.time)
     }
 
     collect(edit all, output, input.time)

@@ -1,5 +1,5 @@
 // Plays the daemon's part. In a script, "+a" presses A, "-a" releases it, and "@50" says that what
-// follows happens 50 ms after the start. "unplug" releases every key, and after "oversleep" the
+// follows happens 50 ms after the start. "lost" is a loss, and after "oversleep" the
 // timer never wakes the daemon.
 
 import taphold { Binding, Combination, Effect, KeyCode, KeyEvent, Output, Resolver, Timing }
@@ -132,7 +132,7 @@ pub fn play(bindings: [Binding], script: Str, times: Timing = timing) -> Text {
       daemon.sleep_until(Moment.from_ms(ms.to_int() else panic("a time is a number")))
     } else if word == "oversleep" {
       daemon.has_timer = false
-    } else if word == "unplug" {
+    } else if word == "lost" {
       output = daemon.resolver.release_all(daemon.now)
       daemon.send(output)
     } else {

@@ -293,8 +293,8 @@ static void test_typing_is_kept_wherever_input_is_lost(const char *program) {
   }
 }
 
-// Whichever way everything is released, a key that's held back is typed without its Control.
-static void test_a_release_of_everything_makes_no_shortcut(const char *program, int number) {
+// Whether the signal ends it or suspends it, a key that's held back is typed without its Control.
+static void test_a_loss_by_a_signal_makes_no_shortcut(const char *program, int number) {
   struct child child = start(program);
   begin_backlog(child);
   put(child, 0, EV_KEY, KEY_LEFTCTRL, DOWN);
@@ -387,8 +387,8 @@ int main(int argc, char **argv) {
   test_no_ignored_signal_does_anything(argv[1]);
   test_undo_is_released_before_a_suspension(start(argv[1]));
   test_it_can_be_continued_at_any_moment(start(argv[1]));
-  test_a_release_of_everything_makes_no_shortcut(argv[1], SIGTERM);
-  test_a_release_of_everything_makes_no_shortcut(argv[1], SIGTSTP);
+  test_a_loss_by_a_signal_makes_no_shortcut(argv[1], SIGTERM);
+  test_a_loss_by_a_signal_makes_no_shortcut(argv[1], SIGTSTP);
   test_an_impossible_time_releases_keys(argv[1], LONG_MAX, 0);
   test_an_impossible_time_releases_keys(argv[1], 1, LONG_MAX);
   test_an_impossible_time_releases_keys(argv[1], 0, (1L << 59) + 1);
