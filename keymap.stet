@@ -21,6 +21,9 @@ pub fn Effect.main_key(self) -> KeyCode? {
   }
 }
 
+// Whether an effect is for a key that's no modifier, such as a letter, an arrow or Escape.
+pub fn Effect.types_a_key(self) -> Bool { @main_key() is some(key) and not is_modifier(key) }
+
 // Whether an effect keeps this virtual key down.
 pub fn Effect.holds(self, key: KeyCode) -> Bool {
   self == :key(key) or (self is :combination(both) and (both.modifier == key or both.key == key))
@@ -125,23 +128,23 @@ spec fn outranks(a: Binding, b: Binding) -> Bool {
 
 // Whether these keys can have this effect: one key as itself, or as some binding says.
 pub spec fn Keymap.allows(self, pressed: [KeyCode], effect: Effect) -> Bool {
-  if pressed.size == 1 and effect == :key(pressed[0]) { return true }
-  any binding in @bindings {
-    binding.effect == effect
-      and binding.keys.size == pressed.size
-      and pressed.all(key => binding.keys.has(key))
+  is_itself(pressed, effect) or any binding in @bindings { binding.gives(pressed, effect) }
+}
+
+// In a run, that binding can't be a hold or a chord unless it's marked.
+pub spec fn Keymap.allows_in_run(self, pressed: [KeyCode], effect: Effect) -> Bool {
+  is_itself(pressed, effect) or any binding in @bindings {
+    binding.gives(pressed, effect)
+      and (binding.works_while_typing or (binding.keys.size == 1 and binding.trigger == :pressed))
   }
 }
 
-// The same, but for no hold or chord that isn't marked.
-pub spec fn Keymap.allows_in_run(self, pressed: [KeyCode], effect: Effect) -> Bool {
-  if pressed.size == 1 and effect == :key(pressed[0]) { return true }
-  any binding in @bindings {
-    binding.effect == effect
-      and binding.keys.size == pressed.size
-      and pressed.all(key => binding.keys.has(key))
-      and (binding.works_while_typing or (binding.keys.size == 1 and binding.trigger == :pressed))
-  }
+spec fn is_itself(pressed: [KeyCode], effect: Effect) -> Bool {
+  pressed.size == 1 and effect == :key(pressed[0])
+}
+
+spec fn Binding.gives(self, pressed: [KeyCode], effect: Effect) -> Bool {
+  @effect == effect and @keys.size == pressed.size and pressed.all(key => @keys.has(key))
 }
 
 // Whether a marked binding names this key.

@@ -18,6 +18,9 @@ pub table is_modifier(key: KeyCode) -> Bool {
 
 pub fn is_shift(key: KeyCode) -> Bool { key == 42 or key == 54 }
 
+// Whether a key is a modifier other than Shift, so that what's pressed under it isn't text.
+pub fn makes_shortcuts(key: KeyCode) -> Bool { is_modifier(key) and not is_shift(key) }
+
 // Whether a key types a letter, a digit, punctuation or a space.
 pub table is_text(key: KeyCode) -> Bool {
   2..=13  => true  // 1 to =

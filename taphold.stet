@@ -15,7 +15,7 @@ import ./history {
 import ./keymap { Keymap }
 import ./keys
 import ./typing { Previous }
-import ./virtual_keyboard { VirtualKeyboard, is_down_after, letters }
+import ./virtual_keyboard { VirtualKeyboard, is_down_after, keys_typed }
 
 pub type KeyCode = keys.KeyCode
 pub type Motion = keys.Motion
@@ -88,9 +88,9 @@ pub type Resolver {
     not active.keys.is_empty()
       and (active.release is not none or active.keys.all(key => @real_down.has(key)))
   }
-  // **Order.** Each decision is one that the keymap allows, and types its letter in its turn.
+  // **Order.** Each decision is one that the keymap allows, and types its key in its turn.
   claim every decision in @decided { @keymap.allows(decision.keys, decision.effect) }
-  claim @keyboard.typed() == letters_meant(@decided)
+  claim @keyboard.typed() == keys_meant(@decided)
   // This is proved of each method, though the C header lists it as not proved. So each export says
   // it again, where the header reports it correctly.
   claim every method { identical(@keymap, old @keymap) }
@@ -142,7 +142,8 @@ spec fn Resolver.first_undecided(self) -> Int {
   if @waiting.is_empty() { @inputs.size } else { @waiting[0].press.order }
 }
 
-spec fn letters_meant(decisions: [Active]) -> [KeyCode] {
+// The keys that these decisions type, leaving out modifiers.
+spec fn keys_meant(decisions: [Active]) -> [KeyCode] {
   decisions.flat_map(
     decision => if decision.effect.main_key() is some(key) and not keys.is_modifier(key) {
       [key]
@@ -184,7 +185,7 @@ spec fn Resolver.presses(self) -> [KeyCode] {
 }
 
 spec fn Resolver.has_typed_in_order(self) -> Bool {
-  letters(@keyboard.sent) == letters_meant(@decided)
+  keys_typed(@keyboard.sent) == keys_meant(@decided)
 }
 
 // Over all the events that were ever returned, each key's presses and releases alternate. If no
@@ -691,10 +692,8 @@ fn Resolver.may_be_rolled(self, active: Active, time: Moment) -> Bool {
 // key comes up at once, or it might auto-repeat while they wait, and so does a whole combination.
 fn Active.is_finished(self, waiting: [Stroke]) -> Bool {
   release = @release else return false
-  if @effect.main_key() is some(key) and not keys.is_modifier(key) { return true }
+  if @effect.types_a_key() { return true }
   waiting.is_empty() or release.order < waiting[0].press.order
 }
 
-fn Active.makes_shortcuts(self) -> Bool {
-  @effect is :key(key) and keys.is_modifier(key) and not keys.is_shift(key)
-}
+fn Active.makes_shortcuts(self) -> Bool { @effect is :key(key) and keys.makes_shortcuts(key) }

@@ -2,7 +2,7 @@
 
 import ./gesture { Stroke }
 import ./keymap { Binding, Effect, Timing, Trigger }
-import ./keys { KeyCode, is_modifier, is_shift, is_text }
+import ./keys { KeyCode, is_text, makes_shortcuts }
 
 // A real press, and what it turned out to mean. Of a chord, it's the last key's.
 pub data Previous { stroke: Stroke, typed_text: Bool, was_tap: Bool }
@@ -14,13 +14,13 @@ pub data Context { is_in_run: Bool = false, is_repeat: Bool = false }
 pub fn types_text(effect: Effect, down: [KeyCode]) -> Bool {
   effect.main_key() is some(key)
     and is_text(key)
-    and not (effect is :combination(both) and not is_shift(both.modifier))
-    and down.all(other => is_shift(other) or not is_modifier(other))
+    and not (effect is :combination(both) and makes_shortcuts(both.modifier))
+    and not down.any(makes_shortcuts)
 }
 
 // Whether this many keys, with this trigger and effect, are a tap that the next press can repeat.
 pub fn is_tap(key_count: Size, trigger: Trigger, effect: Effect) -> Bool {
-  key_count == 1 and trigger == :pressed and effect.main_key() is some(key) and not is_modifier(key)
+  key_count == 1 and trigger == :pressed and effect.types_a_key()
 }
 
 pub fn context_of(stroke: Stroke, previous: Previous?, timing: Timing) -> Context {

@@ -13,7 +13,7 @@ pub spec fn is_down_after(events: [KeyEvent], key: KeyCode) -> Bool? {
 }
 
 // The keys that these events type, leaving out modifiers.
-pub spec fn letters(events: [KeyEvent]) -> [KeyCode] {
+pub spec fn keys_typed(events: [KeyEvent]) -> [KeyCode] {
   events
     .filter(event => event.motion == :press and not is_modifier(event.key))
     .map(event => event.key)
@@ -42,7 +42,7 @@ pub type VirtualKeyboard {
   claim every key: KeyCode { is_down_after(@sent + @outbox, key) == @down.has(key) }
 
 pub spec fn VirtualKeyboard.events(self) -> [KeyEvent] { @sent + @outbox }
-pub spec fn VirtualKeyboard.typed(self) -> [KeyCode] { letters(@events()) }
+pub spec fn VirtualKeyboard.typed(self) -> [KeyCode] { keys_typed(@events()) }
 
 // Whether every event since `before` is a release.
 pub spec fn VirtualKeyboard.has_only_released(self, before: VirtualKeyboard) -> Bool {

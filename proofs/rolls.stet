@@ -5,7 +5,7 @@ part of taphold
 
 // Whether a key presses a modifier without being held, by itself or by a binding in this layer.
 // That includes a combination, whose modifier `may_type` keeps off the key that it's rolled into.
-spec fn Resolver.is_plain_modifier(self, key: KeyCode, layer: Layer) -> Bool {
+spec fn Resolver.presses_modifier_without_hold(self, key: KeyCode, layer: Layer) -> Bool {
   (keys.is_modifier(key) and not @keymap.replaces(key)) or any binding in @keymap.bindings {
     binding.layer == layer
       and binding.keys == [key]
@@ -19,8 +19,8 @@ spec fn Resolver.is_plain_modifier(self, key: KeyCode, layer: Layer) -> Bool {
 fn Resolver.roll(edit self, first: KeyCode, second: KeyCode, times: [Moment; 4]) -> List<KeyEvent> {
   proved require @real_down.is_empty() and @waiting.is_empty() and @keyboard.outbox.is_empty()
   proved require first != second
-    and not @is_plain_modifier(first, 0)
-    and not @is_plain_modifier(second, 0)
+    and not @presses_modifier_without_hold(first, 0)
+    and not @presses_modifier_without_hold(second, 0)
 
   // Another layer only matters if the first key is dedicated to it, like a real Fn.
   proved require every binding in @keymap.bindings {
@@ -28,7 +28,7 @@ fn Resolver.roll(edit self, first: KeyCode, second: KeyCode, times: [Moment; 4])
         and binding.keys == [first]
         and binding.trigger == :pressed
         and binding.effect is :layer(layer) {
-      not @is_plain_modifier(second, layer)
+      not @presses_modifier_without_hold(second, layer)
     }
   }
 
