@@ -3,7 +3,7 @@
 
 pub module
 
-part proofs/rolls
+part state, claims, proofs/rolls
 
 // A panic would abort the daemon, and take the keyboard with it.
 must only panic explicitly
@@ -35,233 +35,6 @@ pub data Output {
   // Call `advance` at this time, unless a key event comes first. It replaces any earlier deadline,
   // and is none if nothing is being held back.
   deadline: Moment?,
-}
-
-// A key or a chord whose meaning has been decided. It remembers that meaning, so that its release
-// undoes the same thing whatever the layout is by then. A chord ends when any of its keys comes up.
-type Active {
-  keys: List<KeyCode>,
-  trigger: Trigger,
-  effect: Effect,
-  press_time: Moment,
-  release: Stamp?,
-
-  // The input that pressed its first key.
-  press: ProofOnly<Size>,
-
-  // If it typed text, the input that pressed its last key.
-  text_press: ProofOnly<Size?>,
-}
-
-// The state of one typist's keyboard.
-pub type Resolver {
-  keymap: Keymap,
-  real_down: Set<KeyCode> = Set(),
-  input_count: Size = 0,
-
-  // The strokes that are held back, in the order they were pressed. The first is ambiguous.
-  waiting: List<Stroke> = [],
-  active: List<Active> = [],
-  keyboard: VirtualKeyboard = VirtualKeyboard.new(),
-
-  // The press just before the next one to be decided, unless a loss came between them.
-  previous: Previous? = none,
-
-  // All that has ever been active, oldest first.
-  decided: ProofOnly<List<Active>> = proof_only([]),
-
-  // All that the caller has said, oldest first. A stamp's order is an index into this.
-  inputs: ProofOnly<List<Input>> = proof_only([]),
-
-  // For each press that was ever sent, by its index among the events, the input that it stands for.
-  // The entries for releases mean nothing.
-  causes: ProofOnly<List<Size>> = proof_only([]),
-}
-  // **No stuck keys.** A virtual key is down only for something that's active, and whatever hasn't
-  // been released is still down on the real keyboard.
-  claim every key: KeyCode {
-    @keyboard.down.count_of(key) == @active.count(active => active.effect.holds(key))
-  }
-  claim every active in @active { active.effect.is_well_formed() }
-  claim every stroke in @waiting { stroke.release is not none or @real_down.has(stroke.key) }
-  claim every active in @active {
-    not active.keys.is_empty()
-      and (active.release is not none or active.keys.all(key => @real_down.has(key)))
-  }
-  // **Order.** Each decision is one that the keymap allows, and types its key in its turn.
-  claim every decision in @decided { @keymap.allows(decision.keys, decision.effect) }
-  claim @keyboard.typed() == keys_meant(@decided)
-  // This is proved of each method, though the C header lists it as not proved. So each export says
-  // it again, where the header reports it correctly.
-  claim every method { identical(@keymap, old @keymap) }
-  // **Rolls are typing.** Decisions are made from the real times and order of the keys.
-  claim @input_count == @inputs.size and are_latest(@inputs, @waiting)
-  claim every press, input in @inputs {
-    if input.action is :press(key) and is_down_at(@inputs, press, @inputs.size) {
-      @real_down.has(key)
-    }
-  }
-  // Whatever is active is what a real press may mean, and knows if that key has come up.
-  claim every active in @active {
-    may_mean(@keymap, @inputs, active.press, active.effect)
-      and active.press < @first_undecided()
-      and @inputs[active.press].action == :press(active.keys[0])
-      and is_down_at(
-        @inputs,
-        active.press,
-        if active.release is some(up) { up.order } else { @inputs.size },
-      )
-  }
-  // It also knows enough to tell whether it may have been rolled.
-  claim every active in @active {
-    @inputs[active.press].time == active.press_time
-      and (active.trigger == :pressed
-        or history.is_held(@inputs, active.press, @keymap.timing.tap_time))
-  }
-  // So each press that goes out has only the modifiers that real keys were holding for it.
-  claim is_explained(@keymap, @inputs, @keyboard.events(), @causes)
-  claim every cause in @causes { cause < @first_undecided() }
-  // **Letters stay letters.** Text is remembered until the next press is decided, or until a loss.
-  claim every decision in @decided {
-    decision.press < @inputs.size
-      and if decision.text_press is some(text) {
-        text < @first_undecided() and @inputs[text].action is :press(_)
-      }
-  }
-  claim if @decided.last() is some(last)
-      and last.text_press is some(text)
-      and history.is_unbroken(@inputs, text, @first_undecided()) {
-        @previous is some(previous)
-          and previous.typed_text
-          and previous.stroke.press.time == @inputs[text].time
-      }
-  claim respects_runs(@keymap, @inputs, @decided)
-
-// The input that pressed the oldest key that's held back, or else the next input to come.
-spec fn Resolver.first_undecided(self) -> Int {
-  if @waiting.is_empty() { @inputs.size } else { @waiting[0].press.order }
-}
-
-// The keys that these decisions type, leaving out modifiers.
-spec fn keys_meant(decisions: [Active]) -> [KeyCode] {
-  decisions.flat_map(
-    decision => if decision.effect.main_key() is some(key) and not keys.is_modifier(key) {
-      [key]
-    } else {
-      []
-    }
-  )
-}
-
-// No press in a run has started a hold or a chord that isn't marked.
-spec fn respects_runs(keymap: Keymap, inputs: [Input], decisions: [Active]) -> Bool {
-  every at in 1..decisions.size {
-    if decisions[at - 1].text_press is some(text)
-        and history.is_in_run(inputs, text, decisions[at].press, keymap.timing.typing_time) {
-      keymap.allows_in_run(decisions[at].keys, decisions[at].effect)
-    }
-  }
-}
-
-// Whether the oldest key that's held back was pressed in a run.
-spec fn Resolver.is_waiting_in_run(self) -> Bool {
-  not @waiting.is_empty()
-    and @decided.last() is some(last)
-    and last.text_press is some(text)
-    and history.is_in_run(@inputs, text, @first_undecided(), @keymap.timing.typing_time)
-}
-
-// Besides that rule for decisions, a key in a run only holds things up if a marked binding names
-// it.
-spec fn Resolver.has_kept_letters(self) -> Bool {
-  respects_runs(@keymap, @inputs, @decided)
-    and if @is_waiting_in_run() { @keymap.marks(@waiting[0].key) }
-}
-
-// The keys that the decisions have used up, followed by those that are waiting. The exports claim
-// that this is exactly the real presses, in order.
-spec fn Resolver.presses(self) -> [KeyCode] {
-  @decided.flat_map(decision => decision.keys) + @waiting.map(stroke => stroke.key)
-}
-
-spec fn Resolver.has_typed_in_order(self) -> Bool {
-  keys_typed(@keyboard.sent) == keys_meant(@decided)
-}
-
-// Over all the events that were ever returned, each key's presses and releases alternate. If no
-// real key is down, each has ended with a release.
-spec fn Resolver.has_no_stuck_keys(self) -> Bool {
-  every key: KeyCode {
-    is_down_after(@keyboard.sent, key) is some(is_down) and not (is_down and @real_down.is_empty())
-  }
-}
-
-// No event has been kept back, and a virtual key is down only while a real key that may mean it is.
-// But a modifier may outlast that key while a press is held back.
-spec fn Resolver.has_released_promptly(self) -> Bool {
-  @keyboard.outbox.is_empty() and every key: KeyCode {
-    if is_down_after(@keyboard.sent, key) == true
-        and (@waiting.is_empty() or not keys.is_modifier(key)) {
-      any press in 0..@inputs.size {
-        is_down_at(@inputs, press, @inputs.size) and any effect: Effect {
-          effect.holds(key) and may_mean(@keymap, @inputs, press, effect)
-        }
-      }
-    }
-  }
-}
-
-// Every press that was ever returned is one that its real press may type, modifiers and all. By
-// `a_roll_is_not_held`, a key that was rolled is only a modifier if it's a plain one.
-spec fn Resolver.has_only_meant_modifiers(self) -> Bool {
-  is_explained(@keymap, @inputs, @keyboard.sent, @causes)
-}
-
-// From this index among the events on, no press has a modifier on it but Shift, or its own as a
-// combination.
-spec fn Resolver.has_no_stray_shortcuts(self, from: Int) -> Bool {
-  history.has_no_stray_shortcuts(@keymap, @inputs, @keyboard.events(), @causes, from)
-}
-
-// What holds of the events up to `before`, and then of those since, holds of them all.
-proof fn no_stray_shortcut_is_added(before: Resolver, after: Resolver, from: Int) {
-  spec earlier = before.keyboard.events()
-
-  require identical(before.keymap, after.keymap) and before.inputs == after.inputs
-  require earlier.is_prefix_of(after.keyboard.events()) and before.causes.is_prefix_of(after.causes)
-  require before.has_no_stray_shortcuts(from) and after.has_no_stray_shortcuts(earlier.size)
-
-  claim after.has_no_stray_shortcuts(from)
-}
-
-// Whether no virtual modifier is down but Shift.
-spec fn Resolver.holds_only_shift(self) -> Bool {
-  every key: KeyCode {
-    if keys.is_modifier(key) and @keyboard.down.has(key) { keys.is_shift(key) }
-  }
-}
-
-// What has been sent since `before` stands for presses that were held back then or came later, and
-// for none that's held back now. So an old hold can't excuse a new modifier.
-spec fn Resolver.follows(self, before: Resolver) -> Bool {
-  before.causes.is_prefix_of(@causes)
-    and before.first_undecided() <= @first_undecided()
-    and every at in before.causes.size..@causes.size {
-      before.first_undecided() <= @causes[at] < @first_undecided()
-    }
-}
-
-// There's a deadline exactly when a stroke is held back, and it's in the future, unless the clock
-// has reached the end of its range. It's within the tap time or the chord time of such a stroke's
-// press. Nothing is held back once every real key is up.
-spec fn Resolver.is_timely(self, deadline: Moment?, now: Moment) -> Bool {
-  if deadline is some(time) {
-    time >= now + 1us and not @real_down.is_empty() and any stroke in @waiting {
-      time - stroke.press.time <= max(@keymap.timing.tap_time, @keymap.timing.chord_time)
-    }
-  } else {
-    @waiting.is_empty()
-  }
 }
 
 // Starts with every key up. A key that no binding matches stands for itself.
