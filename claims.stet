@@ -18,6 +18,23 @@ spec fn keys_meant(decisions: [Active]) -> [KeyCode] {
   )
 }
 
+// Whether the oldest keys that are held back may be given this meaning.
+spec fn Resolver.may_start(self, meaning: Meaning) -> Bool {
+  if not 1 <= meaning.key_count <= @waiting.size { return false }
+
+  press = @waiting[0].press.order
+  pressed = @waiting[..meaning.key_count].map(stroke => stroke.key)
+  meaning.effect.is_well_formed()
+    and may_mean(@keymap, @inputs, press, meaning.effect)
+    and (meaning.trigger == :pressed or history.is_held(@inputs, press, @keymap.timing.tap_time))
+    and @keymap.allows(pressed, meaning.effect)
+    and if @is_waiting_in_run() { @keymap.allows_in_run(pressed, meaning.effect) }
+}
+
+spec fn Resolver.has_ended_finished(self) -> Bool {
+  every active in @active { not active.is_finished(@waiting) }
+}
+
 // No press in a run has started a hold or a chord that isn't marked.
 spec fn respects_runs(keymap: Keymap, inputs: [Input], decisions: [Active]) -> Bool {
   every at in 1..decisions.size {
@@ -97,13 +114,6 @@ proof fn no_stray_shortcut_is_added(before: Resolver, after: Resolver, from: Int
   require before.has_no_stray_shortcuts(from) and after.has_no_stray_shortcuts(earlier.size)
 
   claim after.has_no_stray_shortcuts(from)
-}
-
-// Whether no virtual modifier is down but Shift.
-spec fn Resolver.holds_only_shift(self) -> Bool {
-  every key: KeyCode {
-    if keys.is_modifier(key) and @keyboard.down.has(key) { keys.is_shift(key) }
-  }
 }
 
 // What has been sent since `before` stands for presses that were held back then or came later, and

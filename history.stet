@@ -364,38 +364,33 @@ pub proof fn an_explanation_is_final(
   }
 }
 
-// What the virtual keyboard sends for an effect is what its press may type.
-pub proof fn a_part_may_be_typed(
+// What the virtual keyboard sends for an effect is what its press may type. If no modifier was down
+// before but Shift, the only other one is the effect's own.
+pub proof fn an_effect_is_explained(
   keymap: Keymap,
   inputs: [Input],
   press: Int,
   effect: Effect,
-  under: [KeyCode],
+  before: VirtualKeyboard,
   events: [KeyEvent],
-  key: KeyCode,
-) {
-  require may_mean(keymap, inputs, press, effect)
-  require are_lent(keymap, inputs, press, effect, under)
-
-  claim if is_part_of(effect, under, events, key) { may_type(keymap, inputs, press, events, key) }
-}
-
-// With no modifier down but Shift, an effect's only other one is its own.
-pub proof fn a_part_is_no_stray_shortcut(
-  keymap: Keymap,
-  inputs: [Input],
-  press: Int,
-  effect: Effect,
-  under: [KeyCode],
-  events: [KeyEvent],
-  key: KeyCode,
 ) {
   require may_mean(keymap, inputs, press, effect) and effect.is_well_formed()
+  require effect is :layer(_) or are_lent(keymap, inputs, press, effect, before.down)
+  require before.events().is_prefix_of(events)
+  require every at in before.events().size..events.size {
+    if events[at].motion == :press {
+      is_part_of(effect, before.down, events[..at], events[at].key)
+    }
+  }
 
-  claim if is_part_of(effect, under, events, key) and every other: KeyCode {
-    if is_modifier(other) and under.has(other) { is_shift(other) }
-  } {
-    is_no_stray_shortcut(keymap, inputs, press, events, key)
+  claim every at in 0..before.events().size { events[..at] == before.events()[..at] }
+  claim every at in before.events().size..events.size {
+    if events[at].motion == :press {
+      may_type(keymap, inputs, press, events[..at], events[at].key)
+        and if before.holds_only_shift() {
+          is_no_stray_shortcut(keymap, inputs, press, events[..at], events[at].key)
+        }
+    }
   }
 }
 

@@ -22,7 +22,7 @@ pub fn Effect.main_key(self) -> KeyCode? {
 }
 
 // Whether an effect is for a key that's no modifier, such as a letter, an arrow or Escape.
-pub fn Effect.types_a_key(self) -> Bool { @main_key() is some(key) and not is_modifier(key) }
+internal fn Effect.types_a_key(self) -> Bool { @main_key() is some(key) and not is_modifier(key) }
 
 // Whether an effect keeps this virtual key down.
 pub fn Effect.holds(self, key: KeyCode) -> Bool {
@@ -56,6 +56,18 @@ pub data Binding {
 
   // Marks a hold or a chord that a press can start even in a run of typing.
   works_while_typing: Bool = false,
+}
+
+// What some presses were taken for. It has no list of keys, so it's cheap to pass around.
+pub data Meaning { key_count: Size, trigger: Trigger, effect: Effect }
+
+internal fn Binding.meaning(self) -> Meaning {
+  Meaning { key_count: @keys.size, trigger: @trigger, effect: @effect }
+}
+
+// A key that no binding matches stands for itself.
+pub fn Meaning.of_unbound(key: KeyCode) -> Meaning {
+  Meaning { key_count: 1, trigger: :pressed, effect: :key(key) }
 }
 
 pub data Timing {

@@ -9,10 +9,8 @@ part state, claims, proofs/rolls
 must only panic explicitly
 
 import ./gesture { Stamp, Stroke }
-import ./history {
-  Action, Input, are_latest, between_ticks, is_down_at, is_explained, may_mean, may_type,
-}
-import ./keymap { Keymap }
+import ./history { Action, Input, are_latest, between_ticks, is_down_at, is_explained, may_mean }
+import ./keymap { Keymap, Meaning }
 import ./keys
 import ./typing { Previous }
 import ./virtual_keyboard { VirtualKeyboard, is_down_after, keys_typed }
@@ -240,7 +238,7 @@ fn Resolver.settle(edit self, now: Moment, is_loss: Bool = false) -> Moment? {
   claim terminates
   claim identical(@real_down, old @real_down) and @keyboard.sent == old @keyboard.sent
   claim if @real_down.is_empty() { @waiting.is_empty() and @active.is_empty() }
-  claim every active in @active { not active.is_finished(@waiting) }
+  claim @has_ended_finished()
   claim @is_timely(result, now)
   claim @has_kept_letters()
   claim @presses() == old @presses()
@@ -262,29 +260,9 @@ fn Resolver.settle(edit self, now: Moment, is_loss: Bool = false) -> Moment? {
 
     if @waiting.is_empty() { return none }
 
-    prove if gesture.is_deliberate(@waiting, @keymap.timing.tap_time, now) {
-      history.is_held(@inputs, @waiting[0].press.order, @keymap.timing.tap_time)
-    } by {
-      history.a_deliberate_stroke_is_held(@inputs, @waiting, @keymap.timing.tap_time, now)
-    }
-
-    spec press = @waiting[0].press.order
-    prove every layer in @held_layers() {
-      any earlier in 0..press {
-        is_down_at(@inputs, earlier, press) and may_mean(@keymap, @inputs, earlier, :layer(layer))
-      }
-    }
-
     spec undecided = self
-    context = typing.context_of(@waiting[0], @previous, @keymap.timing)
-    prove if @is_waiting_in_run() { context.is_in_run }
-    match gesture.decide(@keymap, @held_layers(), context, @waiting, now) {
-      :bound(index) => @start(
-        @keymap.bindings[index].keys.size,
-        @keymap.bindings[index].trigger,
-        @keymap.bindings[index].effect,
-      )
-      :unbound => @start(1, :pressed, :key(@waiting[0].key))
+    match @decide_oldest(now) {
+      :start(meaning) => @start(meaning)
       :wait_until(deadline) => return deadline
     }
 
@@ -294,103 +272,95 @@ fn Resolver.settle(edit self, now: Moment, is_loss: Bool = false) -> Moment? {
   }
 }
 
+type Next = start(Meaning) | wait_until(Moment)
+
+// Says what the oldest waiting stroke means, or else when to look at it again.
+fn Resolver.decide_oldest(self, now: Moment) -> Next {
+  require not @waiting.is_empty()
+  proved require @inputs.last() == Input { action: :tick, time: now }
+  proved require @has_ended_finished()
+
+  claim match result {
+    :start(meaning) => @may_start(meaning)
+    :wait_until(deadline) => @is_timely(deadline, now) and @has_kept_letters()
+  }
+
+  spec press = @waiting[0].press.order
+  prove if gesture.is_deliberate(@waiting, @keymap.timing.tap_time, now) {
+    history.is_held(@inputs, press, @keymap.timing.tap_time)
+  } by {
+    history.a_deliberate_stroke_is_held(@inputs, @waiting, @keymap.timing.tap_time, now)
+  }
+
+  prove every layer in @held_layers() {
+    any earlier in 0..press {
+      is_down_at(@inputs, earlier, press) and may_mean(@keymap, @inputs, earlier, :layer(layer))
+    }
+  }
+
+  context = typing.context_of(@waiting[0], @previous, @keymap.timing)
+  prove if @is_waiting_in_run() { context.is_in_run }
+  match gesture.decide(@keymap, @held_layers(), context, @waiting, now) {
+    :bound(index) => :start(@keymap.bindings[index].meaning())
+    :unbound => :start(Meaning.of_unbound(@waiting[0].key))
+    :wait_until(deadline) => :wait_until(deadline)
+  }
+}
+
 fn Resolver.held_layers(self) -> List<Layer> {
   @active.filter_map(active => if active.effect is :layer(layer) { some(layer) } else { none })
 }
 
-// Gives the first `count` waiting strokes their meaning.
-fn Resolver.start(edit self, count: Size, trigger: Trigger, effect: Effect) {
-  require 1 <= count <= @waiting.size
-  proved require @keymap.allows(@waiting[..count].map(stroke => stroke.key), effect)
-  proved require may_mean(@keymap, @inputs, @waiting[0].press.order, effect)
-  proved require effect.is_well_formed()
-  proved require trigger == :pressed
-    or history.is_held(@inputs, @waiting[0].press.order, @keymap.timing.tap_time)
-  proved require if @is_waiting_in_run() {
-    @keymap.allows_in_run(@waiting[..count].map(stroke => stroke.key), effect)
-  }
+// Gives the oldest waiting strokes their meaning, and presses its virtual keys.
+fn Resolver.start(edit self, meaning: Meaning) {
+  require 1 <= meaning.key_count <= @waiting.size
+  proved require @may_start(meaning) and @has_ended_finished()
 
-  proved require every active in @active { not active.is_finished(@waiting) }
-
-  claim @presses() == old @presses() and @waiting == (old @waiting)[count..]
+  claim @presses() == old @presses() and @waiting == (old @waiting)[meaning.key_count..]
   claim @follows(old self)
   claim (old @keyboard).events().is_prefix_of(@keyboard.events())
-  claim if (old self).holds_only_shift() { @has_no_stray_shortcuts((old @keyboard).events().size) }
-
-  if effect is not :layer(_) { @end_rolled(effect) }
-
-  spec press = @waiting[0].press.order
-  spec before = @keyboard.events()
-  spec under = @keyboard.down
-  proof history.text_is_recognized(@keyboard, effect)
-
-  strokes = @waiting[..count]
-  release = strokes.filter_map(stroke => stroke.release).min_by(stamp => stamp.order)
-  active = Active {
-    keys: strokes.map(stroke => stroke.key),
-    trigger,
-    effect,
-    press_time: strokes[0].press.time,
-    release,
-    press: proof_only(press),
-    text_press: proof_only(
-      if history.is_text_after(before, effect) {
-        some(strokes[count - 1].press.order)
-      } else {
-        none
-      }
-    ),
+  claim if (old @keyboard).holds_only_shift() {
+    @has_no_stray_shortcuts((old @keyboard).events().size)
   }
 
+  effect = meaning.effect
+  if effect is not :layer(_) { @end_rolled(effect) }
+
+  spec before = @keyboard
+  spec press = @waiting[0].press.order
+  proof history.text_is_recognized(@keyboard, effect)
+
+  active = @active_for(meaning)
   @previous = Previous {
-    stroke: strokes[count - 1],
+    stroke: @waiting[meaning.key_count - 1],
     typed_text: typing.types_text(effect, @keyboard.down),
-    was_tap: typing.is_tap(count, trigger, effect),
+    was_tap: typing.is_tap(meaning),
   }
 
   @decided = proof_only(@decided + [active])
   @active.push(active)
-  @waiting.remove_range(0, count)
+  @waiting.remove_range(0, meaning.key_count)
   @keyboard.press_effect(effect)
+
   @causes = proof_only(@causes + range_list(@causes.size, @keyboard.events().size).map(_ => press))
+  proof history.an_effect_is_explained(@keymap, @inputs, press, effect, before, @keyboard.events())
+}
 
-  prove every at in 0..before.size { @keyboard.events()[..at] == before[..at] }
-  prove every at in before.size..@keyboard.events().size {
-    if @keyboard.events()[at].motion == :press {
-      may_type(@keymap, @inputs, press, @keyboard.events()[..at], @keyboard.events()[at].key)
-    }
-  } by {
-    history.a_part_may_be_typed(
-      @keymap,
-      @inputs,
-      press,
-      effect,
-      under,
-      @keyboard.events()[..at],
-      @keyboard.events()[at].key,
-    )
-  }
+fn Resolver.active_for(self, meaning: Meaning) -> Active {
+  require 1 <= meaning.key_count <= @waiting.size
 
-  prove every at in before.size..@keyboard.events().size {
-    if (old self).holds_only_shift() and @keyboard.events()[at].motion == :press {
-      history.is_no_stray_shortcut(
-        @keymap,
-        @inputs,
-        press,
-        @keyboard.events()[..at],
-        @keyboard.events()[at].key,
-      )
-    }
-  } by {
-    history.a_part_is_no_stray_shortcut(
-      @keymap,
-      @inputs,
-      press,
-      effect,
-      under,
-      @keyboard.events()[..at],
-      @keyboard.events()[at].key,
-    )
+  strokes = @waiting[..meaning.key_count]
+  spec is_text = history.is_text_after(@keyboard.events(), meaning.effect)
+  Active {
+    keys: strokes.map(stroke => stroke.key),
+    trigger: meaning.trigger,
+    effect: meaning.effect,
+    press_time: strokes[0].press.time,
+    release: strokes.filter_map(stroke => stroke.release).min_by(stamp => stamp.order),
+    press: proof_only(strokes[0].press.order),
+    text_press: proof_only(
+      if is_text { some(strokes[strokes.size - 1].press.order) } else { none }
+    ),
   }
 }
 
@@ -398,9 +368,9 @@ fn Resolver.start(edit self, count: Size, trigger: Trigger, effect: Effect) {
 // knows what the waiting strokes meant, so no modifier but Shift lasts for them.
 fn Resolver.end_finished(edit self, is_loss: Bool) {
   claim @keyboard.sent == old @keyboard.sent
-  claim if is_loss and @real_down.is_empty() { @holds_only_shift() }
+  claim if is_loss and @real_down.is_empty() { @keyboard.holds_only_shift() }
   claim @keyboard.has_only_released(old @keyboard)
-  claim every active in @active { not active.is_finished(@waiting) }
+  claim @has_ended_finished()
 
   while @active.find_last_where(
     active => active.is_finished(@waiting) or (is_loss and active.makes_shortcuts())
@@ -413,10 +383,10 @@ fn Resolver.end_finished(edit self, is_loss: Bool) {
 // two are a roll. That key can't wait to find out, since it may be in a run.
 fn Resolver.end_rolled(edit self, next: Effect) {
   require not @waiting.is_empty()
-  proved require every active in @active { not active.is_finished(@waiting) }
+  proved require @has_ended_finished()
 
   claim history.are_lent(@keymap, @inputs, @waiting[0].press.order, next, @keyboard.down)
-  claim if (old self).holds_only_shift() { @holds_only_shift() }
+  claim if (old @keyboard).holds_only_shift() { @keyboard.holds_only_shift() }
   claim @keyboard.sent == old @keyboard.sent and @keyboard.has_only_released(old @keyboard)
 
   time = @waiting[0].press.time

@@ -1,7 +1,7 @@
 // What has just been typed can settle a press that would otherwise be ambiguous.
 
 import ./gesture { Stroke }
-import ./keymap { Binding, Effect, Timing, Trigger }
+import ./keymap { Binding, Effect, Meaning, Timing }
 import ./keys { KeyCode, is_text, makes_shortcuts }
 
 // A real press, and what it turned out to mean. Of a chord, it's the last key's.
@@ -18,9 +18,9 @@ pub fn types_text(effect: Effect, down: [KeyCode]) -> Bool {
     and not down.any(makes_shortcuts)
 }
 
-// Whether this many keys, with this trigger and effect, are a tap that the next press can repeat.
-pub fn is_tap(key_count: Size, trigger: Trigger, effect: Effect) -> Bool {
-  key_count == 1 and trigger == :pressed and effect.types_a_key()
+// Whether this is a tap that the next press can repeat.
+pub fn is_tap(meaning: Meaning) -> Bool {
+  meaning.key_count == 1 and meaning.trigger == :pressed and meaning.effect.types_a_key()
 }
 
 pub fn context_of(stroke: Stroke, previous: Previous?, timing: Timing) -> Context {

@@ -1,7 +1,7 @@
 // The keyboard that applications see. Every event that the library returns is made here.
 
 import ./keymap { Effect }
-import ./keys { KeyCode, KeyEvent, is_modifier }
+import ./keys { KeyCode, KeyEvent, is_modifier, is_shift }
 
 // Whether `key` is down after these events, or none if it was ever pressed while down or released
 // while up.
@@ -48,6 +48,13 @@ pub spec fn VirtualKeyboard.typed(self) -> [KeyCode] { keys_typed(@events()) }
 pub spec fn VirtualKeyboard.has_only_released(self, before: VirtualKeyboard) -> Bool {
   before.events().is_prefix_of(@events())
     and every at in before.events().size..@events().size { @events()[at].motion == :release }
+}
+
+// Whether no modifier is down but Shift.
+pub spec fn VirtualKeyboard.holds_only_shift(self) -> Bool {
+  every key: KeyCode {
+    if is_modifier(key) and @down.has(key) { is_shift(key) }
+  }
 }
 
 pub fn VirtualKeyboard.new() -> VirtualKeyboard { VirtualKeyboard {} }
