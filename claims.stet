@@ -99,23 +99,6 @@ spec fn Resolver.has_only_meant_modifiers(self) -> Bool {
   is_explained(@keymap, @inputs, @keyboard.sent, @causes)
 }
 
-// From this index among the events on, no press has a modifier on it but Shift, or its own as a
-// combination.
-spec fn Resolver.has_no_stray_shortcuts(self, from: Int) -> Bool {
-  history.has_no_stray_shortcuts(@keymap, @inputs, @keyboard.events(), @causes, from)
-}
-
-// What holds of the events up to `before`, and then of those since, holds of them all.
-proof fn no_stray_shortcut_is_added(before: Resolver, after: Resolver, from: Int) {
-  spec earlier = before.keyboard.events()
-
-  require identical(before.keymap, after.keymap) and before.inputs == after.inputs
-  require earlier.is_prefix_of(after.keyboard.events()) and before.causes.is_prefix_of(after.causes)
-  require before.has_no_stray_shortcuts(from) and after.has_no_stray_shortcuts(earlier.size)
-
-  claim after.has_no_stray_shortcuts(from)
-}
-
 // What has been sent since `before` stands for presses that were held back then or came later, and
 // for none that's held back now. So an old hold can't excuse a new modifier.
 spec fn Resolver.follows(self, before: Resolver) -> Bool {

@@ -1,9 +1,13 @@
 // Rewrites a live stream of key events, so that comfortable keys double as modifiers. The caller
 // keeps the keyboards and the clock.
+//
+// `push` adds a press to the waiting strokes, and `settle` works through those from the oldest.
+// `decide_oldest` asks what it means, `start` presses its virtual keys, and `end_finished` releases
+// them. The lines that begin with `claim`, `spec`, `prove` or `proof` never run.
 
 pub module
 
-part state, claims, proofs/rolls
+part state, loss, claims, proofs/rolls
 
 // A panic would abort the daemon, and take the keyboard with it.
 must only panic explicitly
@@ -154,25 +158,6 @@ export fn Resolver.release_all(edit self, now: Moment) -> Output {
   Output { events: @keyboard.take_events(), deadline: none }
 }
 
-// Takes every real key to be up, and types those that were still held back.
-fn Resolver.settle_loss(edit self, now: Moment) {
-  // **A loss makes no shortcut.**
-  claim @has_no_stray_shortcuts((old @keyboard).events().size)
-
-  claim terminates
-  claim @real_down.is_empty() and @waiting.is_empty() and @active.is_empty()
-  claim @presses() == old @presses() and @keyboard.sent == old @keyboard.sent
-  claim @inputs
-    == old @inputs + [Input { action: :loss, time: now }, Input { action: :tick, time: now }]
-  claim @follows(old self)
-
-  @record_loss(now)
-  _ = @settle(now, is_loss: true)
-
-  // This comes last, since deciding the keys that were held back uses and sets it.
-  @previous = none
-}
-
 fn Resolver.record_tick(edit self, time: Moment) {
   @inputs = proof_only(@inputs + [Input { action: :tick, time }])
   @input_count += 1
@@ -209,32 +194,8 @@ fn Resolver.record_release(edit self, key: KeyCode, time: Moment) {
   @input_count += 1
 }
 
-fn Resolver.record_loss(edit self, time: Moment) {
-  claim @real_down.is_empty() and @inputs == old @inputs + [Input { action: :loss, time }]
-
-  stamp = Stamp { order: @input_count, time }
-  for edit stroke in @waiting {
-    if stroke.release is none {
-      stroke.release = stamp
-      stroke.is_lost = true
-    }
-  }
-
-  for edit active in @active {
-    if active.release is none { active.release = stamp }
-  }
-
-  @real_down.clear()
-  @inputs = proof_only(@inputs + [Input { action: :loss, time }])
-  @input_count += 1
-}
-
 // Acts on the waiting strokes until one is ambiguous, and returns when to look at that one again.
-// `is_loss` says that every key has just been released at once.
-fn Resolver.settle(edit self, now: Moment, is_loss: Bool = false) -> Moment? {
-  proved require if is_loss { @real_down.is_empty() }
-
-  claim if is_loss { @has_no_stray_shortcuts((old @keyboard).events().size) }
+fn Resolver.settle(edit self, now: Moment) -> Moment? {
   claim terminates
   claim identical(@real_down, old @real_down) and @keyboard.sent == old @keyboard.sent
   claim if @real_down.is_empty() { @waiting.is_empty() and @active.is_empty() }
@@ -245,29 +206,17 @@ fn Resolver.settle(edit self, now: Moment, is_loss: Bool = false) -> Moment? {
   claim @inputs == old @inputs + [Input { action: :tick, time: now }]
   claim @follows(old self)
 
-  spec from = @keyboard.events().size
   @record_tick(now)
   loop {
     decreases @waiting.size
     invariant @follows(old self)
-    invariant if is_loss { @has_no_stray_shortcuts(from) }
 
-    spec unfinished = self
-    @end_finished(is_loss)
-    prove if is_loss { @has_no_stray_shortcuts(from) } by {
-      no_stray_shortcut_is_added(unfinished, self, from)
-    }
-
+    @end_finished()
     if @waiting.is_empty() { return none }
 
-    spec undecided = self
     match @decide_oldest(now) {
       :start(meaning) => @start(meaning)
       :wait_until(deadline) => return deadline
-    }
-
-    prove if is_loss { @has_no_stray_shortcuts(from) } by {
-      no_stray_shortcut_is_added(undecided, self, from)
     }
   }
 }
@@ -364,17 +313,12 @@ fn Resolver.active_for(self, meaning: Meaning) -> Active {
   }
 }
 
-// The newest ends first, so that a letter comes up before its modifier. After a loss, nobody
-// knows what the waiting strokes meant, so no modifier but Shift lasts for them.
-fn Resolver.end_finished(edit self, is_loss: Bool) {
-  claim @keyboard.sent == old @keyboard.sent
-  claim if is_loss and @real_down.is_empty() { @keyboard.holds_only_shift() }
-  claim @keyboard.has_only_released(old @keyboard)
+// The newest ends first, so that a letter comes up before its modifier.
+fn Resolver.end_finished(edit self) {
+  claim @keyboard.sent == old @keyboard.sent and @keyboard.has_only_released(old @keyboard)
   claim @has_ended_finished()
 
-  while @active.find_last_where(
-    active => active.is_finished(@waiting) or (is_loss and active.makes_shortcuts())
-  ) is some(at) {
+  while @active.find_last_where(active => active.is_finished(@waiting)) is some(at) {
     @keyboard.release_effect(@active.remove(at).effect)
   }
 }
@@ -438,5 +382,3 @@ fn Active.is_finished(self, waiting: [Stroke]) -> Bool {
   if @effect.types_a_key() { return true }
   waiting.is_empty() or release.order < waiting[0].press.order
 }
-
-fn Active.makes_shortcuts(self) -> Bool { @effect is :key(key) and keys.makes_shortcuts(key) }
