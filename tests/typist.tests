@@ -7,7 +7,7 @@ import taphold { Binding, Combination, Effect, KeyCode, KeyEvent, Output, Resolv
 pub const timing = Timing { tap_time: 200ms, chord_time: 40ms }
 pub const slow_chords = Timing { tap_time: 30ms, chord_time: 80ms }
 
-// These two are the same as in hosts/c/daemon.c.
+// These two are the same as in hosts/c/daemon/keymap.h.
 pub const daemon_timing = Timing { ..timing, typing_time: 150ms, repeat_time: 120ms }
 
 pub const daemon_keymap: List<Binding> = [

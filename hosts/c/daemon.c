@@ -7,13 +7,12 @@
 #include <signal.h>
 #include <stdlib.h>
 #include <string.h>
-#include <sys/signalfd.h>
-#include <sys/syscall.h>
 #include <sys/timerfd.h>
 #include <time.h>
 #include <unistd.h>
 
-#include "bindings.h"
+#include "daemon/keymap.h"
+#include "daemon/signals.h"
 
 enum { SECOND = 1000000 };
 enum { NO_FILE = -1 };  // `poll` passes over this.
@@ -43,26 +42,6 @@ struct daemon {
 };
 
 static taphold_Resolver new_resolver(void) {
-  taphold_Binding keymap[] = {
-      HELD(0, SEND(KEY_LEFTCTRL), KEY_F),
-      HELD(0, SEND(KEY_RIGHTCTRL), KEY_J),
-      MARKED_HELD(0, SEND(KEY_LEFTSHIFT), KEY_D),
-      MARKED_HELD(0, SEND(KEY_RIGHTSHIFT), KEY_K),
-      HELD(0, SEND(KEY_LEFTALT), KEY_S, KEY_D),
-      MARKED_PRESSED(0, SEND(KEY_ESC), KEY_J, KEY_K),
-
-      HELD(0, LAYER(1), KEY_SPACE),
-      PRESSED(1, SEND(KEY_LEFT), KEY_H),
-      PRESSED(1, SEND(KEY_DOWN), KEY_J),
-      PRESSED(1, SEND(KEY_UP), KEY_K),
-      PRESSED(1, SEND(KEY_RIGHT), KEY_L),
-      PRESSED(1, COMBINATION(KEY_LEFTSHIFT, KEY_9), KEY_U),
-      PRESSED(1, COMBINATION(KEY_LEFTSHIFT, KEY_0), KEY_I),
-      PRESSED(1, COMBINATION(KEY_LEFTCTRL, KEY_Z), KEY_Z),
-  };
-  taphold_Timing timing = {
-      .tap_time = MS(200), .chord_time = MS(40), .typing_time = MS(150), .repeat_time = MS(120)};
-
   taphold_ResolverOrBadKeymap made =
       taphold_Resolver_new((taphold_BindingSlice){keymap, COUNT(keymap)}, &timing);
   if (made.kind != taphold_ResolverOrBadKeymap_ok) {
@@ -201,67 +180,6 @@ static ssize_t read_input(struct daemon *daemon) {
   return size;
 }
 
-static bool is_ignored(int number) {
-  struct sigaction action;
-  return sigaction(number, NULL, &action) == 0 && action.sa_handler == SIG_IGN;
-}
-
-enum effect { LEFT_ALONE = 0, ENDS_IT = 1, SUSPENDS_IT = 2, CONTINUES_IT = 4 };
-
-static enum effect effect_of(int number) {
-  if (is_ignored(number)) return LEFT_ALONE;  // It would be delivered if it were blocked.
-
-  switch (number) {
-    case SIGCHLD: case SIGURG: case SIGWINCH:
-      return LEFT_ALONE;  // These are harmless.
-    case SIGABRT: case SIGBUS: case SIGFPE: case SIGILL: case SIGSEGV: case SIGSYS: case SIGTRAP:
-      return LEFT_ALONE;  // These mean a crash.
-    case SIGSTOP: case SIGTSTP: case SIGTTIN: case SIGTTOU:
-      return SUSPENDS_IT;
-    case SIGCONT:
-      return CONTINUES_IT;  // It stays pending until the next signal to suspend cancels it.
-    default:
-      return ENDS_IT;
-  }
-}
-
-static sigset_t signals_with(int effects) {
-  sigset_t signals;
-  sigemptyset(&signals);
-  for (int number = 1; number <= SIGRTMAX; number++) {
-    if (effect_of(number) & effects) sigaddset(&signals, number);
-  }
-  return signals;
-}
-
-// Blocks these signals, and returns a file that's readable while one is pending. It's never read,
-// so the signal stays pending.
-static int catch_signals(int effects) {
-  sigset_t signals = signals_with(effects);
-  sigprocmask(SIG_BLOCK, &signals, NULL);
-
-  int file = signalfd(-1, &signals, 0);
-  if (file < 0) err(1, "signalfd");
-  return file;
-}
-
-// The C library keeps the signals from 32 up to SIGRTMIN for its threads, and its own functions
-// won't catch or block them. There are no threads here, so one would end the daemon with keys down.
-static void block_reserved_signals(void) {
-  uint64_t reserved = 0;
-  for (int number = 32; number < SIGRTMIN; number++) reserved |= (uint64_t)1 << (number - 1);
-  syscall(SYS_rt_sigprocmask, SIG_BLOCK, &reserved, NULL, sizeof reserved);
-}
-
-static bool is_pending(int effects) {
-  sigset_t pending;
-  sigpending(&pending);
-  for (int number = 1; number <= SIGRTMAX; number++) {
-    if (sigismember(&pending, number) == 1 && (effect_of(number) & effects)) return true;
-  }
-  return false;
-}
-
 // Waits until any of these is ready, and returns the index of the first that is.
 static size_t first_ready(struct daemon *daemon, struct pollfd *waits, size_t count) {
   while (poll(waits, count, -1) < 0) {
@@ -301,13 +219,8 @@ static bool wind_down(struct daemon *daemon, int unless) {
 
 // Winds down and is suspended, unless it's told to end or to continue first.
 static void suspend(struct daemon *daemon) {
-  sigset_t suspends = signals_with(SUSPENDS_IT);
   wind_down(daemon, daemon->ends_or_continues);
-  if (is_pending(ENDS_IT | CONTINUES_IT)) return;
-
-  // The pending signal acts here. SIGCONT cancels it, so even one that has only just come counts.
-  sigprocmask(SIG_UNBLOCK, &suspends, NULL);
-  sigprocmask(SIG_BLOCK, &suspends, NULL);
+  if (!is_pending(ENDS_IT | CONTINUES_IT)) be_suspended();
 }
 
 // Standard error may be stalled too, and mustn't hold the daemon up.
