@@ -1,46 +1,28 @@
 // A small daemon. It reads Linux input events from standard input, and writes the rewritten ones to
 // standard output, so it goes between a program that grabs a keyboard and one that feeds uinput.
+// Its keymap is in daemon/keymap.h. This file has its loop, and the ways that it stops.
 #include <err.h>
 #include <errno.h>
-#include <linux/input.h>
 #include <poll.h>
-#include <signal.h>
 #include <stdlib.h>
 #include <string.h>
 #include <unistd.h>
 
+#include "daemon/input.h"
 #include "daemon/rewriter.h"
 #include "daemon/signals.h"
 
 enum { NO_FILE = -1 };  // `poll` passes over this.
 
-// The library aborts on a time that's further from 0 than this.
-static const taphold_Moment max_time = (int64_t)1 << 59;
-
 struct daemon {
+  struct input input;
   struct rewriter rewriter;
+  struct ticker ticker;
   int grace_timer;  // This times the second after a signal.
   int ends_or_suspends, ends_or_continues;  // These are from `catch_signals`.
-  struct input_event input;
-  size_t bytes_read;
-  struct ticker ticker;
+  bool has_input_ended;
+  int exit_code;
 };
-
-// Returns what `read` did, or -1 for a damaged event. A pipe may deliver an event in pieces.
-static ssize_t read_input(struct daemon *daemon) {
-  char *rest = (char *)&daemon->input + daemon->bytes_read;
-  ssize_t size = read(STDIN_FILENO, rest, sizeof daemon->input - daemon->bytes_read);
-  if (size > 0) daemon->bytes_read += size;
-  if (daemon->bytes_read == sizeof daemon->input) {
-    daemon->bytes_read = 0;
-    if (time_of(daemon->input) < -max_time || time_of(daemon->input) > max_time) {
-      errno = ERANGE;
-      return -1;
-    }
-    rewrite(&daemon->rewriter, daemon->input);
-  }
-  return size;
-}
 
 // Returns whether the output has taken all that it's owed.
 static bool send_events(struct daemon *daemon) {
@@ -96,15 +78,54 @@ static void complain(struct daemon *daemon, const char *problem, const char *det
   warnx("%s: %s", problem, detail);
 }
 
+// Winds down for good, and returns the exit code.
+static int end_by_signal(struct daemon *daemon) {
+  if (wind_down(daemon, NO_FILE)) return daemon->exit_code;
+
+  complain(daemon, "the output is still full", "keys may be left down");
+  return 1;
+}
+
+// Releases every key. The daemon exits once the output has taken that, however long it takes.
+static void end_input(struct daemon *daemon) {
+  release_all(&daemon->rewriter);
+  daemon->has_input_ended = true;
+}
+
+static void give_up_on_input(struct daemon *daemon, const char *reason) {
+  complain(daemon, "can't read the input", reason);
+  daemon->exit_code = 1;
+  end_input(daemon);
+}
+
+static void take_input(struct daemon *daemon) {
+  switch (read_input(&daemon->input)) {
+    case WHOLE_EVENT:
+      if (has_valid_time(daemon->input.event)) {
+        rewrite(&daemon->rewriter, daemon->input.event);
+      } else {
+        give_up_on_input(daemon, "Numerical result out of range");
+      }
+      break;
+    case NO_EVENT_YET:
+      break;
+    case END_OF_INPUT:
+      end_input(daemon);
+      break;
+    case READ_FAILED:
+      give_up_on_input(daemon, strerror(errno));
+      break;
+  }
+}
+
 // Runs until a signal ends it, or the input has ended and all is sent. Returns the exit code.
 static int run(struct daemon *daemon) {
-  bool has_input = true;
-  int code = 0;
   for (;;) {
     bool is_stalled = !send_events(daemon);
-    if (!is_stalled && !has_input) return code;
+    if (!is_stalled && daemon->has_input_ended) return daemon->exit_code;
 
-    // Input comes before the timer, since it may have a release from before the deadline.
+    // No input is read until the output has taken what it's owed. Input comes before the timer,
+    // since it may have a release from before the deadline.
     enum { SIGNAL, ROOM, INPUT, TIMER };
     struct pollfd waits[] = {
         [SIGNAL] = {daemon->ends_or_suspends, POLLIN, 0},
@@ -114,26 +135,14 @@ static int run(struct daemon *daemon) {
     };
     switch (first_ready(daemon, waits, COUNT(waits))) {
       case SIGNAL:
-        if (is_pending(ENDS_IT)) {
-          if (wind_down(daemon, NO_FILE)) return code;
-          complain(daemon, "the output is still full", "keys may be left down");
-          return 1;
-        }
+        if (is_pending(ENDS_IT)) return end_by_signal(daemon);
         suspend(daemon);
         break;
       case ROOM:
         break;
-      case INPUT: {
-        ssize_t size = read_input(daemon);
-        if (size > 0 || (size < 0 && errno == EINTR)) break;
-        if (size < 0) {
-          complain(daemon, "can't read the input", strerror(errno));
-          code = 1;
-        }
-        release_all(&daemon->rewriter);
-        has_input = false;
+      case INPUT:
+        take_input(daemon);
         break;
-      }
       case TIMER:
         reach_deadline(&daemon->rewriter);
         break;

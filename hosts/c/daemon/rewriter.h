@@ -74,7 +74,14 @@ static __int128 time_of(struct input_event event) {
   return (__int128)event.input_event_sec * SECOND + event.input_event_usec;
 }
 
-// Repeats are dropped, since the desktop makes its own for the virtual key that's down.
+// The library aborts on a time that's further from 0 than this.
+static bool has_valid_time(struct input_event event) {
+  const taphold_Moment max_time = (int64_t)1 << 59;
+  return -max_time <= time_of(event) && time_of(event) <= max_time;
+}
+
+// Takes an event that has a valid time. Repeats are dropped, since the desktop makes its own for
+// the virtual key that's down.
 static void rewrite(struct rewriter *rewriter, struct input_event event) {
   if (event.type == EV_SYN && event.code == SYN_DROPPED) {
     release_all(rewriter);
