@@ -6,14 +6,15 @@
 
 #include "taphold.h"
 
-#define PRESSED(layer, effect, ...) BINDING(taphold_Trigger_pressed, layer, effect, __VA_ARGS__)
-#define HELD(layer, effect, ...) BINDING(taphold_Trigger_held, layer, effect, __VA_ARGS__)
+#define PRESSED(layer, effect, ...) \
+  BINDING(false, taphold_Trigger_pressed, layer, effect, __VA_ARGS__)
+#define HELD(layer, effect, ...) BINDING(false, taphold_Trigger_held, layer, effect, __VA_ARGS__)
 
 // The same, but marked, so that a press can start them even in a run of typing.
 #define MARKED_PRESSED(layer, effect, ...) \
-  BINDING_WITH_MARK(true, taphold_Trigger_pressed, layer, effect, __VA_ARGS__)
+  BINDING(true, taphold_Trigger_pressed, layer, effect, __VA_ARGS__)
 #define MARKED_HELD(layer, effect, ...) \
-  BINDING_WITH_MARK(true, taphold_Trigger_held, layer, effect, __VA_ARGS__)
+  BINDING(true, taphold_Trigger_held, layer, effect, __VA_ARGS__)
 
 #define SEND(code) ((taphold_Effect){.kind = taphold_Effect_key, .key = (code)})
 #define LAYER(number) ((taphold_Effect){.kind = taphold_Effect_layer, .layer = (number)})
@@ -24,9 +25,7 @@
 #define COUNT(array) (sizeof(array) / sizeof *(array))
 #define MS(count) ((int64_t)(count) * 1000)
 
-#define BINDING(how, where, what, ...) BINDING_WITH_MARK(false, how, where, what, __VA_ARGS__)
-
-#define BINDING_WITH_MARK(mark, how, where, what, ...)                                \
+#define BINDING(mark, how, where, what, ...)                                          \
   {                                                                                   \
     .layer = (where), .trigger = (how), .effect = what, .works_while_typing = (mark), \
     .keys = {(uint16_t[]){__VA_ARGS__}, COUNT(((uint16_t[]){__VA_ARGS__})), 0}        \

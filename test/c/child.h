@@ -13,6 +13,8 @@
 #include <sys/wait.h>
 #include <unistd.h>
 
+#include "bindings.h"  // This has COUNT.
+
 enum { UP, DOWN, REPEAT };
 
 struct child { pid_t pid; int input, output; };
@@ -65,6 +67,10 @@ static inline struct input_event event_at(int ms, int type, int code, int value)
 static inline void put(struct child child, int ms, int type, int code, int value) {
   struct input_event event = event_at(ms, type, code, value);
   for (size_t i = 0; i < sizeof event; i++) assert(write(child.input, (char *)&event + i, 1) == 1);
+}
+
+static inline void send_signal(struct child child, int number) {
+  assert(kill(child.pid, number) == 0);
 }
 
 static inline bool has_output(struct child child) {

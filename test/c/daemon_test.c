@@ -6,12 +6,13 @@
 
 // Pauses the daemon, so that a slow machine can't make its timer fire between the events.
 static void begin_backlog(struct child child) {
-  assert(kill(child.pid, SIGSTOP) == 0 && waitpid(child.pid, NULL, WUNTRACED) == child.pid);
+  send_signal(child, SIGSTOP);
+  expect_suspended(child, SIGSTOP);
 }
 
 static void end_backlog(struct child child) {
   close(child.input);
-  assert(kill(child.pid, SIGCONT) == 0);
+  send_signal(child, SIGCONT);
 }
 
 static void test_a_backlog_is_judged_by_its_own_times(struct child child) {
@@ -91,7 +92,7 @@ static void hold_control(struct child child, int ms) {
 
 static void test_a_signal_releases_keys(struct child child, int stop) {
   hold_control(child, 0);
-  assert(kill(child.pid, stop) == 0);
+  send_signal(child, stop);
   expect_key(child, KEY_LEFTCTRL, UP);
   expect_exit(child, 0);
 }
@@ -105,38 +106,47 @@ static struct child start_with_shift_down(const char *program) {
 
 static bool is_the_c_librarys_own(int number) { return number > SIGSYS && number < SIGRTMIN; }
 
+static bool is_harmless(int number) {
+  return number == SIGCHLD || number == SIGCONT || number == SIGURG || number == SIGWINCH;
+}
+
+static bool means_a_crash(int number) {
+  return number == SIGABRT || number == SIGBUS || number == SIGFPE || number == SIGILL ||
+         number == SIGSEGV || number == SIGSYS || number == SIGTRAP;
+}
+
+// Each time, no key may be down while it's suspended, and then Shift can be pressed anew.
+static void expect_it_to_be_suspended_by(struct child child, int number) {
+  for (int round = 1; round <= 3; round++) {
+    send_signal(child, number);
+    expect_suspended(child, number);
+    assert(has_output(child));
+    expect_key(child, KEY_LEFTSHIFT, UP);
+    send_signal(child, SIGCONT);
+    put(child, round * 1000, EV_KEY, KEY_LEFTSHIFT, DOWN);
+    expect_key(child, KEY_LEFTSHIFT, DOWN);
+  }
+}
+
+static void expect_it_to_carry_on_after(struct child child, int number) {
+  send_signal(child, number);
+  send_signal(child, SIGCONT);  // This undoes a SIGSTOP.
+  tap(child, 10, KEY_A);
+}
+
 static void test_no_signal_leaves_a_key_down(const char *program) {
   for (int number = 1; number <= SIGRTMAX; number++) {
-    switch (number) {
-      case SIGKILL: case SIGABRT: case SIGBUS: case SIGFPE: case SIGILL: case SIGSEGV:
-      case SIGSYS: case SIGTRAP:
-        continue;  // It can't be caught, or it means a crash.
-    }
+    if (number == SIGKILL || means_a_crash(number)) continue;
 
     struct child child = start_with_shift_down(program);
-    assert(kill(child.pid, number) == 0);
-    switch (is_the_c_librarys_own(number) ? SIGCHLD : number) {  // Those have to be as harmless.
-      case SIGTSTP: case SIGTTIN: case SIGTTOU:
-        // Each time, no key may be down while it's suspended, and then Shift can be pressed anew.
-        for (int round = 1; round <= 3; round++) {
-          if (round > 1) assert(kill(child.pid, number) == 0);
-          expect_suspended(child, number);
-          assert(has_output(child));
-          expect_key(child, KEY_LEFTSHIFT, UP);
-          assert(kill(child.pid, SIGCONT) == 0);
-          put(child, round * 1000, EV_KEY, KEY_LEFTSHIFT, DOWN);
-          expect_key(child, KEY_LEFTSHIFT, DOWN);
-        }
-        close(child.input);
-        break;
-      case SIGCHLD: case SIGCONT: case SIGURG: case SIGWINCH: case SIGSTOP:
-        // These don't end a program, so the daemon has to carry on.
-        assert(kill(child.pid, SIGCONT) == 0);
-        put(child, 10, EV_KEY, KEY_A, DOWN);
-        put(child, 20, EV_KEY, KEY_A, UP);
-        expect_key(child, KEY_A, DOWN);
-        expect_key(child, KEY_A, UP);
-        close(child.input);
+    if (number == SIGTSTP || number == SIGTTIN || number == SIGTTOU) {
+      expect_it_to_be_suspended_by(child, number);
+      close(child.input);
+    } else if (is_harmless(number) || number == SIGSTOP || is_the_c_librarys_own(number)) {
+      expect_it_to_carry_on_after(child, number);
+      close(child.input);
+    } else {
+      send_signal(child, number);  // It has to end with its input still open.
     }
     expect_key(child, KEY_LEFTSHIFT, UP);
     expect_exit(child, 0);
@@ -149,13 +159,13 @@ static void test_undo_is_released_before_a_suspension(struct child child) {
   expect_key(child, KEY_LEFTCTRL, DOWN);
   expect_key(child, KEY_Z, DOWN);
 
-  assert(kill(child.pid, SIGTSTP) == 0);
+  send_signal(child, SIGTSTP);
   expect_suspended(child, SIGTSTP);
   assert(has_output(child));
   expect_key(child, KEY_Z, UP);
   expect_key(child, KEY_LEFTCTRL, UP);
 
-  assert(kill(child.pid, SIGCONT) == 0);
+  send_signal(child, SIGCONT);
   put(child, 5000, EV_KEY, KEY_Z, UP);
   put(child, 5100, EV_KEY, KEY_SPACE, UP);
   tap(child, 6000, KEY_B);
@@ -166,9 +176,9 @@ static void test_undo_is_released_before_a_suspension(struct child child) {
 // A daemon that missed this SIGCONT would stay suspended, and leave the keyboard dead.
 static void test_it_can_be_continued_at_any_moment(struct child child) {
   for (int round = 0; round < 500; round++) {
-    assert(kill(child.pid, SIGTSTP) == 0);
+    send_signal(child, SIGTSTP);
     for (volatile int spin = 0; spin < round * 100; spin++) continue;
-    assert(kill(child.pid, SIGCONT) == 0);
+    send_signal(child, SIGCONT);
     tap(child, round * 1000, KEY_A);
   }
   close(child.input);
@@ -181,14 +191,14 @@ static void test_an_ignored_signal_does_nothing(const char *program, int number)
   put(child, 0, EV_KEY, KEY_LEFTSHIFT, DOWN);
   expect_key(child, KEY_LEFTSHIFT, DOWN);
   tap(child, 10, KEY_A);
-  assert(kill(child.pid, number) == 0);
+  send_signal(child, number);
   tap(child, 1000, KEY_B);
   put(child, 1100, EV_KEY, KEY_LEFTSHIFT, UP);
   expect_key(child, KEY_LEFTSHIFT, UP);
 
   // It's still running, and the other signals still work.
   tap(child, 2000, KEY_C);
-  assert(kill(child.pid, number == SIGHUP ? SIGTERM : SIGHUP) == 0);
+  send_signal(child, number == SIGHUP ? SIGTERM : SIGHUP);
   expect_exit(child, 0);
 }
 
@@ -278,7 +288,7 @@ static const struct { int code, value; } typing[] = {
 };
 
 static void test_typing_is_kept_wherever_input_is_lost(const char *program) {
-  for (size_t kept = 0; kept <= sizeof typing / sizeof *typing; kept++) {
+  for (size_t kept = 0; kept <= COUNT(typing); kept++) {
     struct child child = start(program);
     begin_backlog(child);
     for (size_t i = 0; i < kept; i++) put(child, i * 25, EV_KEY, typing[i].code, typing[i].value);
@@ -303,11 +313,11 @@ static void test_a_loss_by_a_signal_makes_no_shortcut(const char *program, int n
   put(child, 86400000, EV_KEY, KEY_D, DOWN);
   put(child, 0, EV_KEY, KEY_Q, UP);
   put(child, 0, EV_REL, REL_WHEEL, 1);
-  assert(kill(child.pid, SIGCONT) == 0);
+  send_signal(child, SIGCONT);
   expect_key(child, KEY_LEFTCTRL, DOWN);
   expect_event(child, EV_REL, REL_WHEEL, 1);
 
-  assert(kill(child.pid, number) == 0);
+  send_signal(child, number);
   expect_key(child, KEY_LEFTCTRL, UP);
   expect_key(child, KEY_D, DOWN);
   expect_key(child, KEY_D, UP);
@@ -318,8 +328,8 @@ static void test_a_loss_by_a_signal_makes_no_shortcut(const char *program, int n
   expect_exit(child, 0);
 }
 
-// Taps a key from 0 to 60 ms. Then presses `first` at `ms`, with `second` unless that's 0, and keeps
-// them down for a second. Returns the first key that comes out after the tap.
+// Taps a key from 0 to 60 ms. Then presses `first` at `ms`, with `second` unless that's 0, and
+// keeps them down for a second. Returns the first key that comes out after the tap.
 static int hold_after_tap(const char *program, int tapped, int ms, int first, int second) {
   struct child child = start(program);
   begin_backlog(child);
@@ -344,7 +354,7 @@ static void test_only_shift_and_escape_work_while_typing(const char *program) {
       {KEY_D, 0, KEY_LEFTSHIFT, KEY_LEFTSHIFT}, {KEY_K, 0, KEY_RIGHTSHIFT, KEY_RIGHTSHIFT},
       {KEY_J, KEY_K, KEY_ESC, KEY_ESC},
   };
-  for (size_t i = 0; i < sizeof cases / sizeof *cases; i++) {
+  for (size_t i = 0; i < COUNT(cases); i++) {
     int first = cases[i].first, second = cases[i].second;
     assert(hold_after_tap(program, KEY_A, 149, first, second) == cases[i].in_run);
     assert(hold_after_tap(program, KEY_A, 150, first, second) == cases[i].after_pause);

@@ -8,6 +8,11 @@
 
 static const taphold_Timing timing = {.tap_time = MS(200), .chord_time = MS(40)};
 
+static taphold_ResolverOrBadKeymap make_resolver(
+    const taphold_Binding *keymap, size_t count, taphold_Timing times) {
+  return taphold_Resolver_new((taphold_BindingSlice){keymap, count}, &times);
+}
+
 // The keymap is gone when this returns, so the resolver has to have its own copy.
 static taphold_Resolver home_row(void) {
   taphold_Binding keymap[] = {
@@ -15,8 +20,7 @@ static taphold_Resolver home_row(void) {
       HELD(0, SEND(KEY_LEFTSHIFT), KEY_D),
       HELD(0, SEND(KEY_LEFTALT), KEY_S, KEY_D),
   };
-  taphold_ResolverOrBadKeymap made =
-      taphold_Resolver_new((taphold_BindingSlice){keymap, COUNT(keymap)}, &timing);
+  taphold_ResolverOrBadKeymap made = make_resolver(keymap, COUNT(keymap), timing);
   assert(made.kind == taphold_ResolverOrBadKeymap_ok);
   return made.ok;
 }
@@ -40,36 +44,34 @@ static void test_hold(void) {
   taphold_drop_Resolver(&resolver);
 }
 
-static void test_bad_keymap(void) {
-  taphold_Binding keymap[] = {HELD(0, LAYER(1), KEY_A), PRESSED(0, SEND(KEY_ESC), KEY_J, KEY_J)};
-  taphold_ResolverOrBadKeymap made =
-      taphold_Resolver_new((taphold_BindingSlice){keymap, COUNT(keymap)}, &timing);
+static taphold_BadKeymap refusal_of(
+    const taphold_Binding *keymap, size_t count, taphold_Timing times) {
+  taphold_ResolverOrBadKeymap made = make_resolver(keymap, count, times);
   assert(made.kind == taphold_ResolverOrBadKeymap_failed);
-  assert(made.failed.kind == taphold_BadKeymap_repeated_key && made.failed.repeated_key == 1);
+  return made.failed;
+}
 
-  const char *expected = "binding 1 has a key twice";
-  taphold_Text message = taphold_describe(&made.failed);
+static void expect_message(taphold_BadKeymap problem, const char *expected) {
+  taphold_Text message = taphold_describe(&problem);
   assert(message.size == strlen(expected) && memcmp(message.data, expected, message.size) == 0);
   taphold_drop_Text(&message);
+}
+
+static void test_bad_keymap(void) {
+  taphold_Binding keymap[] = {HELD(0, LAYER(1), KEY_A), PRESSED(0, SEND(KEY_ESC), KEY_J, KEY_J)};
+  taphold_BadKeymap problem = refusal_of(keymap, COUNT(keymap), timing);
+  assert(problem.kind == taphold_BadKeymap_repeated_key && problem.repeated_key == 1);
+  expect_message(problem, "binding 1 has a key twice");
 }
 
 static void test_bad_combination(taphold_Effect bad, const char *expected) {
   taphold_Binding keymap[] = {HELD(0, LAYER(1), KEY_A), PRESSED(1, bad, KEY_U)};
-  taphold_ResolverOrBadKeymap made =
-      taphold_Resolver_new((taphold_BindingSlice){keymap, COUNT(keymap)}, &timing);
-  assert(made.kind == taphold_ResolverOrBadKeymap_failed);
-
-  taphold_Text message = taphold_describe(&made.failed);
-  assert(message.size == strlen(expected) && memcmp(message.data, expected, message.size) == 0);
-  taphold_drop_Text(&message);
+  expect_message(refusal_of(keymap, COUNT(keymap), timing), expected);
 }
 
 static void test_bad_timing(taphold_Timing bad) {
   taphold_Binding keymap[] = {HELD(0, LAYER(1), KEY_A)};
-  taphold_ResolverOrBadKeymap made =
-      taphold_Resolver_new((taphold_BindingSlice){keymap, COUNT(keymap)}, &bad);
-  assert(made.kind == taphold_ResolverOrBadKeymap_failed);
-  assert(made.failed.kind == taphold_BadKeymap_bad_timing);
+  assert(refusal_of(keymap, COUNT(keymap), bad).kind == taphold_BadKeymap_bad_timing);
 }
 
 static const uint16_t word[] = {KEY_A, KEY_S, KEY_D, KEY_F};

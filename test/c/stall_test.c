@@ -19,9 +19,9 @@ static long now_ms(void) {
 }
 
 // Returns a time from just before the signal.
-static long send_signal(struct child child, int number) {
+static long send_timed_signal(struct child child, int number) {
   long sent = now_ms();
-  assert(kill(child.pid, number) == 0);
+  send_signal(child, number);
   return sent;
 }
 
@@ -66,7 +66,7 @@ static void take_the_rest(struct child child, struct tally *tally) {
 }
 
 // A way to fill the output, and what has to come out in all if nothing is lost.
-struct stall { void (*cause)(struct child, struct tally *); int presses, turns; };
+struct stall { const char *name; void (*cause)(struct child, struct tally *); int presses, turns; };
 
 static void flood(struct child child, struct tally *tally) {
   assert(fcntl(child.input, F_SETPIPE_SZ, 1 << 17) > 0);
@@ -92,7 +92,17 @@ static void hold_many_keys(struct child child, struct tally *tally) {
 }
 
 static const struct stall stalls[] = {
-    {flood, 1 + TAPS, 0}, {spin_the_wheel, 1, TURNS}, {hold_many_keys, KEYS, 0}};
+    {"a flood of taps", flood, 1 + TAPS, 0},
+    {"a spinning wheel", spin_the_wheel, 1, TURNS},
+    {"the releases of many keys", hold_many_keys, KEYS, 0},
+};
+
+static const struct { const char *name; struct setup setup; } outputs[] = {
+    {"blocking pipe", {.is_nonblocking = false}},
+    {"non-blocking pipe", {.is_nonblocking = true}},
+    {"blocking socket", {.is_socket = true}},
+    {"non-blocking socket", {.is_nonblocking = true, .is_socket = true}},
+};
 
 static void await_rest(struct child child) {
   for (char state; (state = state_of(child)) != 'S'; sleep_ms(5)) assert(state != 'Z');
@@ -131,7 +141,7 @@ static void test_a_closed_output_ends_it(
 static void test_a_signal_ends_it(const char *program, struct setup setup, struct stall stall) {
   setup.errors = memfd_create("errors", 0);
   struct child child = start_stalled(program, setup, stall, &(struct tally){0});
-  long sent = send_signal(child, SIGTERM);
+  long sent = send_timed_signal(child, SIGTERM);
   assert(exit_code_of(child) == 1);
   expect_a_second_since(sent);
 
@@ -153,7 +163,7 @@ static void test_it_delivers_before_it_ends(
 static void test_a_signal_suspends_it(const char *program, struct setup setup, struct stall stall) {
   struct tally tally = {0};
   struct child child = start_stalled(program, setup, stall, &tally);
-  long sent = send_signal(child, SIGTSTP);
+  long sent = send_timed_signal(child, SIGTSTP);
   expect_suspended(child, SIGTSTP);
   expect_a_second_since(sent);
 
@@ -187,9 +197,9 @@ static void test_nothing_puts_off_its_end(
   await_rest(child);
 
   const int more[] = {SIGTSTP, SIGTERM, SIGURG, SIGALRM, SIGCONT, SIGTTIN, SIGINT};
-  long sent = send_signal(child, SIGHUP);
+  long sent = send_timed_signal(child, SIGHUP);
   for (size_t i = 0; state_of(child) != 'Z'; i++) {
-    send_signal(child, more[i % (sizeof more / sizeof *more)]);
+    send_signal(child, more[i % COUNT(more)]);
     sleep_ms(50);
   }
   expect_a_second_since(sent);
@@ -201,7 +211,7 @@ static void test_an_end_outranks_a_suspension(
   struct child child = start_stalled(program, setup, stall, &(struct tally){0});
   send_signal(child, SIGTSTP);
   sleep_ms(200);
-  long sent = send_signal(child, SIGINT);
+  long sent = send_timed_signal(child, SIGINT);
   assert(exit_code_of(child) == 1);
   expect_a_second_since(sent);
 }
@@ -240,7 +250,7 @@ static void test_a_later_suspension_has_its_own_second(
   sleep_ms(100);
   send_signal(child, SIGCONT);
   sleep_ms(500);
-  long sent = send_signal(child, SIGTSTP);
+  long sent = send_timed_signal(child, SIGTSTP);
   expect_suspended(child, SIGTSTP);
   expect_a_second_since(sent);
 
@@ -248,47 +258,64 @@ static void test_a_later_suspension_has_its_own_second(
   expect_nothing_lost(child, stall, &tally);
 }
 
-static void (*const tests[])(const char *, struct setup, struct stall) = {
-    test_it_waits_for_room,
-    test_a_closed_output_ends_it,
-    test_a_signal_ends_it,
-    test_it_delivers_before_it_ends,
-    test_a_signal_suspends_it,
-    test_it_delivers_before_it_is_suspended,
-    test_nothing_puts_off_its_end,
-    test_an_end_outranks_a_suspension,
-    test_it_can_be_ended_after_a_suspension,
-    test_a_canceled_or_ignored_signal_loses_nothing,
-    test_a_later_suspension_has_its_own_second,
+struct test { const char *name; void (*run)(const char *, struct setup, struct stall); };
+
+#define TEST(function) {#function, function}
+
+static const struct test tests[] = {
+    TEST(test_it_waits_for_room),
+    TEST(test_a_closed_output_ends_it),
+    TEST(test_a_signal_ends_it),
+    TEST(test_it_delivers_before_it_ends),
+    TEST(test_a_signal_suspends_it),
+    TEST(test_it_delivers_before_it_is_suspended),
+    TEST(test_nothing_puts_off_its_end),
+    TEST(test_an_end_outranks_a_suspension),
+    TEST(test_it_can_be_ended_after_a_suspension),
+    TEST(test_a_canceled_or_ignored_signal_loses_nothing),
+    TEST(test_a_later_suspension_has_its_own_second),
 };
 
-// Tries a test with each stall of each kind of output. They mostly wait, so they run side by side.
-static bool passes_everywhere(const char *program, size_t test) {
-  for (int kind = 0; kind < 4; kind++) {
-    for (size_t i = 0; i < sizeof stalls / sizeof *stalls; i++) {
-      pid_t pid = fork();
-      assert(pid >= 0);
-      if (pid > 0) continue;
+// Runs a test in a process of its own.
+static pid_t start_test(
+    const char *program, struct test test, struct setup setup, struct stall stall) {
+  pid_t pid = fork();
+  assert(pid >= 0);
+  if (pid > 0) return pid;
 
-      alarm(15);  // A missing event would otherwise hang the test.
-      struct setup setup = {.is_nonblocking = kind % 2, .is_socket = kind / 2};
-      tests[test](program, setup, stalls[i]);
-      _exit(0);
+  alarm(15);  // A missing event would otherwise hang the test.
+  test.run(program, setup, stall);
+  _exit(0);
+}
+
+// Tries a test with each stall of each kind of output. They mostly wait, so they run side by side.
+static bool passes_everywhere(const char *program, struct test test) {
+  pid_t runs[COUNT(outputs)][COUNT(stalls)];
+  for (size_t output = 0; output < COUNT(outputs); output++) {
+    for (size_t stall = 0; stall < COUNT(stalls); stall++) {
+      runs[output][stall] = start_test(program, test, outputs[output].setup, stalls[stall]);
     }
   }
 
-  int failures = 0;
-  for (int status; wait(&status) > 0;) failures += status != 0;
-  if (failures > 0) warnx("test %zu failed for %d stalls", test, failures);
-  return failures == 0;
+  bool ok = true;
+  for (size_t output = 0; output < COUNT(outputs); output++) {
+    for (size_t stall = 0; stall < COUNT(stalls); stall++) {
+      int status;
+      assert(waitpid(runs[output][stall], &status, 0) > 0);
+      if (status == 0) continue;
+
+      warnx("%s failed with a %s, filled by %s", test.name, outputs[output].name,
+            stalls[stall].name);
+      ok = false;
+    }
+  }
+  return ok;
 }
 
 int main(int argc, char **argv) {
   assert(argc == 2);
   signal(SIGPIPE, SIG_IGN);  // Writing to a daemon that has gone then fails an assertion.
   bool ok = true;
-  for (size_t test = 0; test < sizeof tests / sizeof *tests; test++) {
-    ok &= passes_everywhere(argv[1], test);
-  }
+  for (size_t i = 0; i < COUNT(tests); i++) ok &= passes_everywhere(argv[1], tests[i]);
   return ok ? 0 : 1;
 }
