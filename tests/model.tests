@@ -2,9 +2,10 @@
 
 import random
 import taphold { Binding, Effect, KeyCode, Timing }
+import ./daemon { Input }
 import ./sessions {
-  Input, Keypress, any_keymap, gaps, keypresses_in, modifiers, outputs_of, presses_in,
-  random_session, random_timing, run,
+  Keypress, any_keymap, gaps, keypresses_in, modifiers, play_session, presses_in, random_session,
+  random_timing, run,
 }
 
 // `down` and `up` are indexes into the session.
@@ -202,15 +203,17 @@ test "a virtual key is down for as long as hindsight says" (seed: Int) {
     Trial { timing, bindings, inputs } = random_trial(edit rng)
     held = meanings(bindings, timing, inputs)
     var down = Set<KeyCode>()
-    for at, output in outputs_of(bindings, timing, inputs, :punctual) {
-      for event in output.events {
+    for call in play_session(bindings, timing, inputs, :punctual) {
+      for event in call.output.events {
         if event.motion == :press { down.add(event.key) } else { down.swap_remove(event.key) }
       }
+
+      at = call.input else continue
 
       // While a press is held back, it's missing, and a modifier may be waiting for it.
       meant = down_after(held, at)
       expect down.all(key => meant.has(key) or modifiers.has(key))
-      if output.deadline is none {
+      if call.output.deadline is none {
         expect down == down_after(held.filter(each => not each.has_ended_by(at)), at)
       }
     }

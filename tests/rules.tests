@@ -1,10 +1,11 @@
 // Tries each rule in NOTES.md on whole sessions, looking only at what goes in and what comes out.
 
 import random
-import taphold { Binding, Combination, KeyCode, KeyEvent, Resolver, Timing }
+import taphold { Binding, Combination, KeyCode, KeyEvent, Timing }
+import ./daemon { Input }
 import ./sessions {
-  Input, Keypress, any_effects, any_keymap, combinations, gaps, keypresses_in, letters, modes,
-  modifiers, pick, presses_in, random_keymap, random_session, random_timing, run,
+  Keypress, any_effects, any_keymap, combinations, gaps, keypresses_in, letters, modes, modifiers,
+  pick, play_session, presses_in, random_keymap, random_session, random_timing, run,
 }
 
 fn typed(events: [KeyEvent]) -> List<KeyCode> {
@@ -131,19 +132,15 @@ test "a combination's key never goes down without its modifier" (seed: Int) {
 }
 
 // Plays a session, and returns just the presses that `release_all` sent once nothing more was due.
+// A late timer makes those decisions in a call of its own.
 fn typed_by_losses(bindings: [Binding], timing: Timing, inputs: [Input]) -> List<Keypress> {
-  var resolver = Resolver.new(bindings, timing), events = List<KeyEvent>(), found = List<Keypress>()
-  for input in inputs {
-    match input.action {
-      :press(key) => events.extend(resolver.push(key, :press, input.time).events)
-      :release(key) => events.extend(resolver.push(key, :release, input.time).events)
-      :loss => {
-        events.extend(resolver.advance(input.time).events)
-        due = keypresses_in(events).size
-        events.extend(resolver.release_all(input.time).events)
-        found.extend(keypresses_in(events)[due..])
-      }
+  var events = List<KeyEvent>(), found = List<Keypress>()
+  for call in play_session(bindings, timing, inputs, :late) {
+    if call.input is some(at) and inputs[at].action == :loss {
+      found.extend(keypresses_in(events + call.output.events)[keypresses_in(events).size..])
     }
+
+    events.extend(call.output.events)
   }
 
   found

@@ -1,7 +1,8 @@
 // Makes random keymaps and typing, and runs them through the library.
 
 import random
-import taphold { Binding, Combination, Effect, KeyCode, KeyEvent, Output, Resolver, Timing }
+import taphold { Binding, Combination, Effect, KeyCode, KeyEvent, Resolver, Timing }
+import ./daemon { Action, Call, Input, Timer, calls_for }
 import ./typist
 
 // There are few keys, so that chords, holds and layers often collide.
@@ -42,11 +43,6 @@ pub fn gaps(timing: Timing) -> List<Duration> {
     .flat_map(time => [time - 1ms, time - 1us, time])
   (around + [0ms, 0ms, 1us, 1ms, 10ms, 20ms, 2 * timing.chord_time]).sorted()
 }
-
-pub type Action = press(KeyCode) | release(KeyCode) | loss
-pub data Input { action: Action, time: Moment }
-
-pub fn Input.lifts(self, key: KeyCode) -> Bool { @action == :release(key) or @action == :loss }
 
 // Returns the index and the key of each press, leaving out those of a key that was already down.
 pub fn presses_in(inputs: [Input]) -> List<(Int, KeyCode)> {
@@ -141,48 +137,18 @@ pub fn keypresses_in(events: [KeyEvent]) -> List<Keypress> {
   keypresses
 }
 
-// A restless timer wakes the daemon just before each event, and a broken one never does.
-pub type Timer = punctual | restless | broken
-
-pub fn run(bindings: [Binding], timing: Timing, inputs: [Input], timer: Timer) -> List<KeyEvent> {
-  outputs_of(bindings, timing, inputs, timer).flat_map(output => output.events)
-}
-
-// Returns an output for each input, which starts with any events that the timer caused before it.
-pub fn outputs_of(
+// A session ends with every key up, so nothing may be held back after it.
+pub fn play_session(
   bindings: [Binding],
   timing: Timing,
   inputs: [Input],
   timer: Timer,
-) -> List<Output> {
-  var resolver = Resolver.new(bindings, timing), all = Output { events: [], deadline: none }
-  var outputs = List<Output>()
-  for input in inputs {
-    while timer == :punctual and all.deadline is some(deadline) and deadline <= input.time {
-      collect(edit all, resolver.advance(deadline), deadline)
-    }
-
-    if timer == :restless {
-      collect(edit all, resolver.advance(input.time - 5ms), input.time - 5ms)
-    }
-
-    output = match input.action {
-      :press(key) => resolver.push(key, :press, input.time)
-      :release(key) => resolver.push(key, :release, input.time)
-      :loss => resolver.release_all(input.time)
-    }
-
-    collect(edit all, output, input.time)
-    outputs.push(all)
-    all.events.clear()
-  }
-
-  expect all.deadline is none
-  outputs
+) -> List<Call> {
+  calls = calls_for(bindings, timing, inputs, timer)
+  expect calls[calls.size - 1].output.deadline is none
+  calls
 }
 
-fn collect(edit all: Output, output: Output, now: Moment) {
-  if output.deadline is some(deadline) { expect deadline > now }
-  all.events.extend(output.events)
-  all.deadline = output.deadline
+pub fn run(bindings: [Binding], timing: Timing, inputs: [Input], timer: Timer) -> List<KeyEvent> {
+  play_session(bindings, timing, inputs, timer).flat_map(call => call.output.events)
 }

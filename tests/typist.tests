@@ -1,8 +1,9 @@
-// Plays the daemon's part. In a script, "+a" presses A, "-a" releases it, and "@50" says that what
-// follows happens 50 ms after the start. "lost" is a loss, and after "oversleep" the
+// Plays scripts of typing. In a script, "+a" presses A, "-a" releases it, and "@50" says that what
+// follows happens 50 ms after the start. "lost" is a loss. If a script begins with "oversleep", the
 // timer never wakes the daemon.
 
-import taphold { Binding, Combination, Effect, KeyCode, KeyEvent, Output, Resolver, Timing }
+import taphold { Binding, Combination, Effect, KeyCode, KeyEvent, Timing }
+import ./daemon { Action, Call, Input, Timer, calls_for }
 
 pub const timing = Timing { tap_time: 200ms, chord_time: 40ms }
 pub const slow_chords = Timing { tap_time: 30ms, chord_time: 80ms }
@@ -88,8 +89,23 @@ fn name_of(key: KeyCode) -> Text {
   panic("that key has no name")
 }
 
-fn parse_event(word: Str) -> KeyEvent {
-  KeyEvent { key: code(word[1..]), motion: if word.starts_with("+") { :press } else { :release } }
+fn parse_script(script: Str) -> List<Input> {
+  var inputs = List<Input>(), time = Moment.epoch()
+  for word in script.words() {
+    if word.strip_prefix("@") is some(ms) {
+      time = Moment.from_ms(ms.to_int() else panic("a time is a number"))
+      inputs.push(Input { action: :wait, time })
+    } else {
+      inputs.push(Input { action: parse_action(word), time })
+    }
+  }
+
+  inputs
+}
+
+fn parse_action(word: Str) -> Action {
+  if word == "lost" { return :loss }
+  if word.starts_with("+") { :press(code(word[1..])) } else { :release(code(word[1..])) }
 }
 
 fn show_event(event: KeyEvent) -> Text {
@@ -97,52 +113,22 @@ fn show_event(event: KeyEvent) -> Text {
   "{sign}{name_of(event.key)}"
 }
 
-type Daemon {
-  resolver: Resolver,
-  now: Moment = Moment.epoch(),
-  deadline: Moment? = none,
-  has_timer: Bool = true,
-  last_sent: Moment = Moment.epoch(),
-  words: List<Text> = [],
-}
-
-fn Daemon.send(edit self, output: Output) {
-  @deadline = output.deadline
-  for event in output.events {
-    if replace(edit @last_sent, @now) != @now { @words.push("@{@now.ms()}") }
-    @words.push(show_event(event))
-  }
-}
-
-fn Daemon.sleep_until(edit self, time: Moment) {
-  while @has_timer and @deadline is some(deadline) and deadline <= time {
-    @now = deadline
-    output = @resolver.advance(deadline)
-    @send(output)
+fn show_calls(calls: [Call]) -> Text {
+  var words = List<Text>(), last_sent = Moment.epoch()
+  for call in calls {
+    for event in call.output.events {
+      if replace(edit last_sent, call.time) != call.time { words.push("@{call.time.ms()}") }
+      words.push(show_event(event))
+    }
   }
 
-  @now = time
+  words.join(" ")
 }
 
 // Returns what the virtual keyboard gets and when, as a script.
 pub fn play(bindings: [Binding], script: Str, times: Timing = timing) -> Text {
-  var daemon = Daemon { resolver: Resolver.new(bindings, times) }
-  for word in script.words() {
-    if word.strip_prefix("@") is some(ms) {
-      daemon.sleep_until(Moment.from_ms(ms.to_int() else panic("a time is a number")))
-    } else if word == "oversleep" {
-      daemon.has_timer = false
-    } else if word == "lost" {
-      output = daemon.resolver.release_all(daemon.now)
-      daemon.send(output)
-    } else {
-      event = parse_event(word)
-      output = daemon.resolver.push(event.key, event.motion, daemon.now)
-      daemon.send(output)
-    }
-  }
-
-  daemon.words.join(" ")
+  timer: Timer = if script.starts_with("oversleep") { :broken } else { :punctual }
+  show_calls(calls_for(bindings, times, parse_script(script.trim_prefix("oversleep")), timer))
 }
 
 // Plays a script with the daemon's timing, and its keymap along with any `extra` bindings.
