@@ -1,7 +1,7 @@
 import taphold { Binding, Output, Resolver }
 import ./typist { code, play, play_daemon, slow_chords, timing }
 
-const keymap: List<Binding> = [
+pub const keymap: List<Binding> = [
   Binding { keys: [code("f")], trigger: :held, effect: :key(code("ctrl")) },
   Binding { keys: [code("j")], trigger: :held, effect: :key(code("ctrl")) },
   Binding { keys: [code("d")], trigger: :held, effect: :key(code("shift")) },
@@ -96,29 +96,6 @@ test "the deadline is the end of the tap time, until the key is decided" {
   expect resolver.push(code("f"), :press, Moment.from_ms(1100)) == waiting
   expect resolver.advance(Moment.from_ms(1200) - 1us) == waiting
   expect resolver.advance(Moment.from_ms(1200)).deadline is none
-}
-
-test "a loss releases every key and layer" {
-  expect play(keymap, "+f +space @300 +j @400 lost @500 -f +j -j")
-    == "@200 +ctrl @300 +down @400 -down -ctrl @500 +j -j"
-}
-
-test "a loss types what was waiting, and doesn't make a shortcut of it" {
-  expect play(keymap, "+a +f +c -a @50 lost @999") == "+a -a @50 +f -f +c -c"
-}
-
-test "a loss doesn't finish a quick hold around a whole stroke" {
-  expect play(keymap, "+f +c -c @50 lost") == "@50 +f -f +c -c"
-  expect play(keymap, "+space +j -j @50 lost") == "@50 +space -space +j -j"
-}
-
-test "a loss keeps a quick hold that the typist had finished" {
-  expect play(keymap, "+f +d +c -c -d +a @50 lost") == "@50 +f -f +shift +c -c -shift +a -a"
-}
-
-test "a loss after a missed deadline sends what a punctual timer would have" {
-  expect play(keymap, "+a @50 +f @400 lost") == "+a @250 +ctrl @400 -ctrl -a"
-  expect play(keymap, "oversleep +a @50 +f @400 lost") == "+a @400 +ctrl -ctrl -a"
 }
 
 test "a release after a missed deadline sends what a punctual timer would have" {

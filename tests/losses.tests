@@ -1,7 +1,31 @@
 // What becomes of the keys that are still held back at a loss, when everything is released.
 
 import taphold { Binding }
-import ./typist { code, combination, play_daemon }
+import ./holds
+import ./typist { code, combination, play, play_daemon }
+
+test "a loss releases every key and layer" {
+  expect play(holds.keymap, "+f +space @300 +j @400 lost @500 -f +j -j")
+    == "@200 +ctrl @300 +down @400 -down -ctrl @500 +j -j"
+}
+
+test "a loss types what was waiting, and doesn't make a shortcut of it" {
+  expect play(holds.keymap, "+a +f +c -a @50 lost @999") == "+a -a @50 +f -f +c -c"
+}
+
+test "a loss doesn't finish a quick hold around a whole stroke" {
+  expect play(holds.keymap, "+f +c -c @50 lost") == "@50 +f -f +c -c"
+  expect play(holds.keymap, "+space +j -j @50 lost") == "@50 +space -space +j -j"
+}
+
+test "a loss keeps a quick hold that the typist had finished" {
+  expect play(holds.keymap, "+f +d +c -c -d +a @50 lost") == "@50 +f -f +shift +c -c -shift +a -a"
+}
+
+test "a loss after a missed deadline sends what a punctual timer would have" {
+  expect play(holds.keymap, "+a @50 +f @400 lost") == "+a @250 +ctrl @400 -ctrl -a"
+  expect play(holds.keymap, "oversleep +a @50 +f @400 lost") == "+a @400 +ctrl -ctrl -a"
+}
 
 test "a key on its way to a second modifier is typed without the first" {
   expect play_daemon(each("+f @250 +d @300 lost", "+f @250 +d @280 -f @300 lost"))
