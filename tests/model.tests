@@ -4,8 +4,8 @@ import random
 import taphold { Binding, Effect, KeyCode, Timing }
 import ./daemon { Input }
 import ./sessions {
-  Keypress, any_keymap, gaps, keypresses_in, modifiers, play_session, presses_in, random_session,
-  random_timing, run,
+  Keypress, any_keymap, control, escape, gaps, keypresses_in, modifiers, play_session, presses_in,
+  random_session, random_timing, run,
 }
 
 // `down` and `up` are indexes into the session.
@@ -18,7 +18,7 @@ data Held { effect: Effect, is_hold: Bool, down: Int, up: Int, sent: Int, ended_
 // Whether it acts on a later press. A combination has to be down still when that one is sent, and
 // Control doesn't act on one that's only sent because of a loss.
 fn Held.acts_on(self, later: Held, inputs: [Input]) -> Bool {
-  if @effect == :key(29) and inputs[later.sent - 1].action == :loss { return false }
+  if @effect == :key(control) and inputs[later.sent - 1].action == :loss { return false }
   if @effect is not :combination(_) { return @up > later.down }
   @up >= later.sent and not @has_ended_by(later.down)
 }
@@ -144,9 +144,9 @@ fn meanings(bindings: [Binding], timing: Timing, inputs: [Input]) -> List<Held> 
     // modifier but Shift.
     own = keys_of(best.effect)
     types = own.last() is some(key) and not modifiers.has(key)
-    has_control =
-      own.has(29) or held.any(each => each.acts_on(next, inputs) and keys_of(each.effect).has(29))
-    is_text = types and not own.has(1) and not has_control
+    has_control = own.has(control)
+      or held.any(each => each.acts_on(next, inputs) and keys_of(each.effect).has(control))
+    is_text = types and not own.has(escape) and not has_control
     last_text = if is_text { spans[best.keys.size - 1] } else { none }
     last_tap = if is_plain(best) and types { first } else { none }
 

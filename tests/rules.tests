@@ -4,8 +4,9 @@ import random
 import taphold { Binding, Combination, KeyCode, KeyEvent, Timing }
 import ./daemon { Input }
 import ./sessions {
-  Keypress, any_effects, any_keymap, combinations, gaps, keypresses_in, letters, modes, modifiers,
-  pick, play_session, presses_in, random_keymap, random_session, random_timing, run,
+  Keypress, any_keymap, combinations, gaps, keypresses_in, letters, modes, modifiers, pick,
+  play_session, presses_in, random_keymap, random_session, random_timing, run, shift,
+  simple_effects,
 }
 
 fn typed(events: [KeyEvent]) -> List<KeyCode> {
@@ -36,7 +37,7 @@ test "letters come out in the order they were pressed" (seed: Int) {
   var rng = random.new(seed)
   for _ in 0..80 {
     timing = random_timing(edit rng)
-    bindings = random_keymap(edit rng, [])
+    bindings = random_keymap(edit rng, modes, [])
     inputs = random_session(edit rng, gaps(timing))
     pressed = pressed_letters(inputs)
     sent = typed(run(bindings, timing, inputs, :punctual))
@@ -80,7 +81,7 @@ test "rolled typing gives exactly its letters, and no modifier" (seed: Int) {
   for _ in 0..80 {
     timing = random_timing(edit rng)
     inputs = rolling_session(edit rng, timing)
-    sent = run(random_keymap(edit rng, []), timing, inputs, :punctual)
+    sent = run(random_keymap(edit rng, modes, []), timing, inputs, :punctual)
     expect typed(sent) == pressed_letters(inputs)
     expect not sent.any(event => modifiers.has(event.key))
   }
@@ -98,7 +99,8 @@ test "rolled typing presses no modifier, even where it's taken for a chord" (see
   var rng = random.new(seed)
   for _ in 0..80 {
     timing = random_timing(edit rng)
-    bindings = random_keymap(edit rng, any_effects).filter(binding => not dedicates_key(binding))
+    bindings =
+      random_keymap(edit rng, modes, simple_effects).filter(binding => not dedicates_key(binding))
     sent = run(bindings, timing, rolling_session(edit rng, timing), :punctual)
     expect not sent.any(event => modifiers.has(event.key))
   }
@@ -155,7 +157,7 @@ test "a key that's typed by a loss has no modifier but Shift or its own" (seed: 
     for press in typed_by_losses(bindings, timing, inputs) {
       for modifier in press.modifiers {
         own = Combination { modifier, key: press.key }
-        expect modifier == 42 or bindings.any(binding => binding.effect == :combination(own))
+        expect modifier == shift or bindings.any(binding => binding.effect == :combination(own))
       }
     }
   }

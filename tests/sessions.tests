@@ -3,22 +3,33 @@
 import random
 import taphold { Binding, Combination, Effect, KeyCode, KeyEvent, Resolver, Timing }
 import ./daemon { Action, Call, Input, Timer, calls_for }
-import ./typist
+import ./typist { code }
+
+pub const control: KeyCode = code("ctrl")
+pub const shift: KeyCode = code("shift")
+pub const escape: KeyCode = code("esc")
 
 // There are few keys, so that chords, holds and layers often collide.
-pub const letters: List<KeyCode> = [30, 31, 32, 33]
-pub const modifiers: List<KeyCode> = [29, 42]
-const real_shift: KeyCode = 42
-pub const modes: List<Effect> = [:key(29), :key(42), :layer(1), :layer(2), :layer(255)]
-pub const any_effects: List<Effect> = modes + [:key(30), :key(31), :key(1), :layer(0)]
+pub const letters: List<KeyCode> = [code("a"), code("s"), code("d"), code("f")]
+pub const modifiers: List<KeyCode> = [control, shift]
 
 // The first three have keys that nothing else sends.
 pub const combinations: List<Combination> = [
-  Combination { modifier: 42, key: 10 },
-  Combination { modifier: 42, key: 11 },
-  Combination { modifier: 29, key: 44 },
-  Combination { modifier: 29, key: 33 },
+  Combination { modifier: shift, key: code("9") },
+  Combination { modifier: shift, key: code("0") },
+  Combination { modifier: control, key: code("z") },
+  Combination { modifier: control, key: code("f") },
 ]
+
+pub const modes: List<Effect> = [:key(control), :key(shift), :layer(1), :layer(2), :layer(255)]
+
+pub const simple_effects: List<Effect> =
+  modes + [:key(code("a")), :key(code("s")), :key(escape), :layer(0)]
+
+const combined_effects: List<Effect> = combinations.map(both => Effect.combination(both))
+
+// Combinations are in this twice, so that they're about half of the choices.
+const any_effects: List<Effect> = simple_effects + combined_effects + combined_effects
 
 // The chord time may be shorter than the tap time, longer or the same.
 const timings: List<Timing> = [
@@ -57,17 +68,21 @@ pub fn presses_in(inputs: [Input]) -> List<(Int, KeyCode)> {
 
 pub fn pick<T: Copy>(edit rng: random.Rng, choices: [T]) -> T { choices[rng.below(choices.size)] }
 
-// A binding that's pressed has one of `pressed_effects`, and there are none if that's empty.
-pub fn random_keymap(edit rng: random.Rng, pressed_effects: [Effect]) -> List<Binding> {
+// Each binding has one of the effects for its trigger. With no `pressed_effects`, all are held.
+pub fn random_keymap(
+  edit rng: random.Rng,
+  held_effects: [Effect],
+  pressed_effects: [Effect],
+) -> List<Binding> {
   var bindings = List<Binding>()
   for _ in 0..rng.below(20) {
     var keys = copy letters
     rng.shuffle(edit keys)
     keys.truncate(pick(edit rng, [1, 1, 1, 1, 2, 2, 2, 3, 4]))
-    if rng.below(10) == 0 { keys[0] = real_shift }
+    if rng.below(10) == 0 { keys[0] = shift }
     layer = pick(edit rng, [u8(0), 0, 0, 1, 2, 255])
     var binding = if pressed_effects.is_empty() or rng.below(2) == 0 {
-      Binding { layer, keys, trigger: :held, effect: pick(edit rng, modes) }
+      Binding { layer, keys, trigger: :held, effect: pick(edit rng, held_effects) }
     } else {
       Binding { layer, keys, effect: pick(edit rng, pressed_effects) }
     }
@@ -82,25 +97,14 @@ pub fn random_keymap(edit rng: random.Rng, pressed_effects: [Effect]) -> List<Bi
 
 // A keymap with every kind of effect, except that half of them have no combination.
 pub fn any_keymap(edit rng: random.Rng) -> List<Binding> {
-  var bindings = random_keymap(edit rng, any_effects)
-  if rng.below(2) == 0 { return bindings }
-
-  for at in 0..bindings.size {
-    if rng.below(2) == 0 { continue }
-
-    var changed = copy bindings
-    changed[at].effect = :combination(pick(edit rng, combinations))
-    _ = Resolver.new(changed, typist.timing) catch _ { continue }
-    bindings = changed
-  }
-
-  bindings
+  if rng.below(2) == 0 { return random_keymap(edit rng, modes, simple_effects) }
+  random_keymap(edit rng, modes + combined_effects, any_effects)
 }
 
 // Presses and releases letters at random, in some sessions with a real Shift, and ends with all of
 // them up. Now and then there's a loss, or a key repeats its last motion.
 pub fn random_session(edit rng: random.Rng, steps: [Duration]) -> List<Input> {
-  keys = if rng.below(3) == 0 { letters + [real_shift] } else { letters }
+  keys = if rng.below(3) == 0 { letters + [shift] } else { letters }
   var inputs = List<Input>(), down = Set<KeyCode>(), time = Moment.epoch()
   while inputs.size < 48 or not down.is_empty() {
     key = pick(edit rng, if inputs.size < 48 { keys } else { down.keys() })
