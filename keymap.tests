@@ -106,7 +106,7 @@ fn is_refused(bindings: [Binding]) -> Bool {
   false
 }
 
-test "a pair of bindings is refused only for the reasons in NOTES.md" {
+test "a pair of bindings is refused only for the reasons in README.md and NOTES.md" {
   key_lists: List<List<KeyCode>> = [[], [1], [2], [1, 1], [1, 2], [2, 1], [1, 2, 3, 4, 5]]
   var all = List<Binding>()
   for keys in key_lists {
