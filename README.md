@@ -35,7 +35,7 @@ roll = [(0, F, 1), (60, C, 1), (90, F, 0), (150, C, 0)]
 hold = [(600, F, 1), (660, C, 1), (720, C, 0), (750, F, 0)]
 for ms, key, is_down in roll + hold:
     sys.stdout.buffer.write(struct.pack("llHHi", 0, ms * 1000, 1, key, is_down))
-' | out/daemon | od -An -v -w24 -td2 | awk '$9 { printf "%s%d ", $11 ? "+" : "-", $10 }'
+' | out/daemon | od -An -v -w24 -td2 | awk '$9 { print ($11 ? "+" : "-") $10 }' | paste -sd ' '
 ```
 
 It prints each press as + and each release as -, with the key's code. Control is 29, so this is "fc"
