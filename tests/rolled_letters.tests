@@ -1,8 +1,9 @@
 // Fast typing on the home row, where most keys have to be held back. test/c/library_test.c times a
 // million such letters, with this keymap.
 
-import taphold { Binding }
-import ./typist { code, play }
+import sim
+import taphold { Binding, Resolver }
+import ./typist { code, play, timing }
 
 const keymap: List<Binding> = [
   Binding { keys: [code("f")], trigger: :held, effect: :key(code("ctrl")) },
@@ -28,4 +29,16 @@ test "keys that start like a roll but stay down are a chord, timed from the late
 test "a roll becomes a hold at exactly the tap time" {
   expect play(keymap, "+f @30 +a @199 -f @230 -a") == "@199 +f -f +a @230 -a"
   expect play(keymap, "+f @30 +a @200 -f @230 -a") == "@200 +ctrl +a -ctrl @230 -a"
+}
+
+// Every call looks at the oldest waiting key again, and `push` does so twice.
+test "looking again at a key that's held back allocates nothing" {
+  var resolver = Resolver.new(keymap, timing)
+  for name in each("f", "d", "s", "s d", "f a").words() {
+    _ = resolver.push(code(name), :press, Moment.epoch())
+  }
+
+  soon = Moment.from_ms(20)
+  expect sim.bytes_allocated(() => { _ = resolver.advance(soon) }) == 0
+  expect resolver.advance(soon).deadline is not none
 }
