@@ -83,6 +83,9 @@ pub fn decide(
 ) -> Decision {
   require not strokes.is_empty()
 
+  // Every call runs this again while a key is held back, so even a short list is costly here.
+  claim never allocates
+
   claim if result is :bound(index) {
     index < keymap.bindings.size
       and keymap.bindings[index].keys.size <= strokes.size
