@@ -287,6 +287,8 @@ sessions:
 - A chord's keys were all down at once, and none of a held chord's keys was rolled.
 - With the typing time and the repeat time at zero, no binding is passed over.
 - A press that's taken for a repeat isn't a hold of that key alone.
+- Trying the bindings allocates no memory. The rest of a call may, as it does to list the layers
+  that are held, or the events to send.
 
 ### What else is only tested
 

@@ -267,7 +267,8 @@ fn stay_down(strokes: [Stroke], duration: Duration, now: Moment) -> Verdict {
   last_press = strokes[strokes.size - 1].press
   if strokes.any(stroke => stroke.is_up_before(last_press)) { return :no }
 
-  start = strokes.map(stroke => stroke.press.time).max() else never
+  latest = strokes.max_by(stroke => stroke.press.time) else never
+  start = latest.press.time
   if strokes.any(stroke => stroke.release is some(up) and up.time - start < duration) { return :no }
   if strokes.any(stroke => stroke.release is not none) { return :yes }
   if now - start < duration { :unknown_until(start + duration) } else { :yes }
